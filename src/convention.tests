@@ -1,0 +1,54 @@
+fn mistake_in(text: Str) -> (Int?, Text)? {
+  _ = parse(text) catch e { return (e.line_number, e.mistake.message()) }
+  none
+}
+
+test "sections keep the file's order, and each line of them is a group" {
+  convention = parse("sections: oboe, flute\n\n# brass\nsections: horn  # in F\n")
+  expect convention.sections() == ["oboe", "flute", "horn"]
+  expect not convention.separates("oboe", "flute")
+  expect convention.separates("flute", "horn")
+}
+
+test "an instrument is known by its name and its abbreviations, and written by the first" {
+  convention = parse("pic = piccolo\nsections: flute\npicc = piccolo\npic = piccolo")
+  expect convention.instrument(each("pic", "picc", "piccolo")) == "piccolo"
+  expect convention.instrument("flute") == "flute"
+  expect convention.instrument("Pic") is none
+  expect convention.abbreviation("piccolo") == "pic"
+  expect convention.abbreviation("flute") == "flute"
+}
+
+test "spacing, line endings and the way an accent was typed make no difference" {
+  convention = parse("\u{feff}sections:flu\u{302}te\r\n  Eh=English \u{a0}\thorn \r\n")
+  expect convention.sections() == ["flûte"]
+  expect convention.instrument("Eh") == "English horn"
+}
+
+test "a word can't have two meanings" {
+  expect mistake_in("cor = horn\ncor = cornet") == (2, "\"cor\" would mean both horn and cornet")
+  expect mistake_in("sections: horn\nhorn = cornet")
+    == (2, "\"horn\" would mean both horn and cornet")
+  expect mistake_in("horn = cornet\nsections: horn")
+    == (2, "\"horn\" would mean both cornet and horn")
+  expect mistake_in("pic = piccolo\np = pic") == (2, "\"pic\" would mean both piccolo and pic")
+}
+
+test "a name that the shorthand or the list couldn't hold is refused" {
+  name = each("", "2", "1st", "-", "picc.", "a/b", "a[", "a]", "a,b", "a:b", "a=b", "a\u{1b}b")
+  expect parse("x = {name}") fails BadConvention { line_number: 1, mistake: :bad_name(name) }
+}
+
+test "a convention needs sections, each listed once, and no other kind of line" {
+  expect parse("pic = piccolo") fails BadConvention { line_number: none, mistake: :no_sections }
+  expect mistake_in("sections: flute\nsections: flute") == (2, "the section flute is listed twice")
+  expect parse("sections: flute,") fails BadConvention { line_number: 1, mistake: :bad_name("") }
+  expect parse("pic piccolo") fails BadConvention { line_number: 1, mistake: :unreadable_line }
+}
+
+const standard_file: [u8] = embed "../conventions/standard.txt"
+
+test "the convention that comes with the program can be read" {
+  expect parse(standard_file.utf8_lossy()).sections()
+    == ["flute", "oboe", "clarinet", "bassoon", "horn", "trumpet", "trombone", "tuba"]
+}
