@@ -1,0 +1,151 @@
+// The rules that both directions share. Shorthand and chair lists are each read into entries, and
+// only an entry that passes `check_entry` becomes a Section, which is what gets printed.
+import ./convention { Convention }
+
+// A chair as it was written, before any checks. The first word is the player's main instrument, and
+// the rest are doublings. A chair that's written without a number has none.
+pub data WrittenChair { number: Int?, words: List<Text> }
+
+// A section as it was written. It has no list of chairs if it's a bare headcount.
+pub data Entry { section: Text, headcount: Size, chairs: List<WrittenChair>? }
+
+// One player's seat. The first instrument is the main one, and the rest are doublings.
+pub data Chair { instruments: List<Text> } where instruments.size > 0
+
+pub type Section {
+  pub readonly name: Text,
+  pub readonly headcount: Size,
+  // A bare headcount stores no chairs, so that a huge one takes no memory.
+  spelled_out: List<Chair>?,
+}
+  // There's exactly one chair for each player.
+  claim if @spelled_out is some(chairs) { chairs.size == @headcount }
+
+// Returns the chair at an index, which counts from 0.
+pub fn Section.chair(self, index: Int) -> Chair {
+  require 0 <= index < @headcount
+
+  if @spelled_out is some(chairs) { chairs[index] } else { Chair { instruments: [@name] } }
+}
+
+pub data Refusal { section: Text, reason: Text }
+
+pub fn refusal(section: Str, reason: Str) -> Refusal { Refusal { section, reason } }
+
+// Every section that was refused, in order.
+pub data Refusals { all: List<Refusal> }
+
+// A chair leaves nothing to be guessed if any number that it has is its place, and it has one or
+// more instruments, all known and all different.
+spec fn is_clear(convention: Convention, place: Int, chair: WrittenChair) -> Bool {
+  (chair.number is none or chair.number == place)
+    and chair.words.size > 0
+    and (every word in chair.words { convention.instrument(word) is not none })
+    and every i in 0..chair.words.size {
+      every j in 0..i {
+        convention.instrument(chair.words[i]) != convention.instrument(chair.words[j])
+      }
+    }
+}
+
+spec fn is_sound(convention: Convention, entry: Entry) -> Bool {
+  chairs = entry.chairs else return true
+  chairs.size == entry.headcount
+    and every i in 0..chairs.size { is_clear(convention, i + 1, chairs[i]) }
+}
+
+// The chair has just the instruments that were written for it, in the same order.
+spec fn spells(convention: Convention, written: WrittenChair, chair: Chair) -> Bool {
+  written.words.size == chair.instruments.size and every i in 0..written.words.size {
+    convention.instrument(written.words[i]) == chair.instruments[i]
+  }
+}
+
+// The section has just the players that the entry asks for, each on the chair that it gives them.
+spec fn describes(convention: Convention, entry: Entry, section: Section) -> Bool {
+  section.name == entry.section
+    and section.headcount == entry.headcount
+    and if entry.chairs is some(written) {
+      written.size == section.headcount
+        and every i in 0..written.size { spells(convention, written[i], section.chair(i)) }
+    } else {
+      every i in 0..section.headcount { section.chair(i).instruments == [entry.section] }
+    }
+}
+
+// Checks every entry, so that one run reports all the sections that need mending.
+pub fn check_entries(convention: Convention, entries: [Entry]) -> List<Section> {
+  claim succeeds == every entry in entries { is_sound(convention, entry) }
+  claim if succeeds {
+    result.size == entries.size
+      and every i in 0..entries.size { describes(convention, entries[i], result[i]) }
+  }
+
+  var sections = List<Section>(), refusals = List<Refusal>()
+  for entry in entries {
+    section = check_entry(convention, entry) catch refused {
+      refusals.push(refused)
+      continue
+    }
+
+    sections.push(section)
+  }
+
+  if not refusals.is_empty() { fail Refusals { all: refusals } }
+  sections
+}
+
+pub fn check_entry(convention: Convention, entry: Entry) -> Section {
+  claim succeeds == is_sound(convention, entry)
+  claim if succeeds { describes(convention, entry, result) }
+  claim if fails Refusal(refused) { refused.section == entry.section }
+
+  name = entry.section
+  headcount = entry.headcount
+  written = entry.chairs else return Section { name, headcount, spelled_out: none }
+  if written.size != headcount {
+    listed = written.size.with_noun("chair is", "chairs are")
+    fail refusal(name, "the headcount is {headcount}, but {listed} listed")
+  }
+
+  var chairs = List<Chair>()
+  for index, chair in written {
+    invariant chairs.size == index
+    invariant every i in 0..index { spells(convention, written[i], chairs[i]) }
+
+    chairs.push(check_chair(convention, name, index + 1, chair))
+  }
+
+  Section { name, headcount, spelled_out: chairs }
+}
+
+fn check_chair(convention: Convention, section: Str, place: Int, chair: WrittenChair) -> Chair {
+  claim succeeds == is_clear(convention, place, chair)
+  claim if succeeds { spells(convention, chair, result) }
+
+  if chair.number is some(number) and number != place {
+    fail refusal(section, "chair {place} is numbered {number}, but chairs count up from 1")
+  }
+
+  if chair.words.is_empty() { fail refusal(section, "chair {place} is empty") }
+  var instruments = List<Text>()
+  for word in chair.words {
+    instrument = convention.instrument(word)
+      else fail refusal(section, "chair {place} has \"{word}\", which isn't in the convention")
+    if instruments.has(instrument) {
+      fail refusal(section, "chair {place} has {instrument} twice")
+    }
+
+    instruments.push(instrument)
+  }
+
+  Chair { instruments }
+}
+
+pub fn count_players(sections: [Section]) -> i128 {
+  claim result == sections.sum(section => section.headcount)
+
+  var total: i128 = 0
+  for section in sections { total += i128(section.headcount) }
+  total
+}
