@@ -35,6 +35,19 @@ pub fn refusal(section: Str, reason: Str) -> Refusal { Refusal { section, reason
 // Every section that was refused, in order.
 pub data Refusals { all: List<Refusal> }
 
+pub fn parse_headcount(section: Str, text: Str) -> Size {
+  if text.is_empty() { fail refusal(section, "it has no headcount") }
+  if not text.bytes.all(byte => byte.is_digit()) {
+    fail refusal(section, "expected a headcount in plain digits, but found \"{text}\"")
+  }
+
+  if text.parse_digits(10) is some(number) and Size.of(number) is some(headcount) {
+    return headcount
+  }
+
+  fail refusal(section, "the headcount {text} is too large to count")
+}
+
 // A chair leaves nothing to be guessed if any number that it has is its place, and it has one or
 // more instruments, all known and all different.
 spec fn is_clear(convention: Convention, place: Int, chair: WrittenChair) -> Bool {

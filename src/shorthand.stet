@@ -1,0 +1,80 @@
+// The shorthand, such as `3[1.2.3/pic] 2 2 2 - 4 2 3 1`.
+import ./convention { Convention, tidy }
+import ./seating { Entry, WrittenChair, parse_headcount, refusal }
+
+const dashes: List<Text> = ["-", "--", "–", "—"]
+
+// Returns an entry for each section. It stops at the first that can't be read, since there's no
+// telling which sections the later ones belong to.
+pub fn read_entries(convention: Convention, text: Str) -> List<Entry> {
+  tokens = split_entries(tidy(text))
+  sections = convention.sections()
+  var entries = List<Entry>(), at = 0
+  for index, section in sections {
+    starts_group = index > 0 and convention.separates(sections[index - 1], section)
+    if starts_group and at < tokens.size and dashes.has(tokens[at]) { at += 1 }
+    token = tokens.get(at) else fail refusal(
+      section,
+      "the shorthand ends before its entry. Write 0 for any section that has no players",
+    )
+
+    if dashes.has(token) {
+      fail refusal(section, "a dash is in its place, so an entry up to here is missing or extra")
+    }
+
+    entries.push(read_entry(section, token))
+    at += 1
+  }
+
+  if at < tokens.size {
+    last = sections.last() else panic("a convention has at least one section")
+    fail refusal(last, "it's the last section, but \"{tokens[at..].join(" ")}\" comes after it")
+  }
+
+  entries
+}
+
+// Splits at spaces, apart from those inside brackets or just before them.
+fn split_entries(text: Str) -> List<Text> {
+  var tokens = List<Text>(), is_in_brackets = false
+  for word in text.words() {
+    if (is_in_brackets or word.starts_with("[")) and not tokens.is_empty() {
+      tokens[tokens.size - 1].add(" {word}")
+    } else {
+      tokens.push(word)
+    }
+
+    if word.bytes.last_where(byte => byte is '[' | ']') is some(bracket) {
+      is_in_brackets = bracket == '['
+    }
+  }
+
+  tokens
+}
+
+fn read_entry(section: Str, token: Str) -> Entry {
+  (count, rest) = token.cut('[')
+  headcount = parse_headcount(section, count.trim())
+  details = rest else return Entry { section, headcount, chairs: none }
+  (inside, after) = details.cut(']')
+  if after is none or inside.has('[') { fail refusal(section, "its [ isn't closed") }
+  if after is some(extra) and not extra.is_empty() {
+    fail refusal(section, "\"{extra}\" comes straight after its brackets")
+  }
+
+  var chairs = List<WrittenChair>()
+  for chair in inside.split('.') { chairs.push(read_chair(section, chairs.size + 1, chair)) }
+  Entry { section, headcount, chairs }
+}
+
+// A number at the front of a chair stands for the section's own instrument.
+fn read_chair(section: Str, place: Int, text: Str) -> WrittenChair {
+  var words: List<Text> = text.split('/').map(word => copy word.trim())
+  if words.has("") {
+    fail refusal(section, "chair {place} has a blank in place of an instrument")
+  }
+
+  number = words[0].parse_digits(10)
+  if number is not none { words[0] = section }
+  WrittenChair { number, words }
+}

@@ -1,0 +1,74 @@
+import ./samples { small }
+
+fn refused(text: Str) -> Text? {
+  _ = read_entries(small(), text) catch e { return "{e.section}: {e.reason}" }
+  none
+}
+
+test "entries go to the sections in order" {
+  expect read_entries(small(), "2[1/pic.afl] 1 - 4 0") == [
+    Entry {
+      section: "flute",
+      headcount: 2,
+      chairs: [
+        WrittenChair { number: 1, words: ["flute", "pic"] },
+        WrittenChair { number: none, words: ["afl"] },
+      ],
+    },
+    Entry { section: "oboe", headcount: 1, chairs: none },
+    Entry { section: "horn", headcount: 4, chairs: none },
+    Entry { section: "tuba", headcount: 0, chairs: none },
+  ]
+}
+
+test "spacing and the dash between groups are free" {
+  text = each(
+    "2[1.2/alto flute] 1 4 0",
+    " 2 [ 1 . 2 / alto  flute ]\t1\n4\u{a0}0\r\n",
+    "2[1.2/alto flute] 1 — 4 0",
+    "2[1.2/alto flute] 1 – 4 0",
+    "2[1.2/alto flute] 1 -- 4 0",
+  )
+
+  expect read_entries(small(), text) == read_entries(small(), "2[1.2/alto flute] 1 - 4 0")
+}
+
+test "a missing entry isn't taken for 0, and an extra one isn't dropped" {
+  ends = "the shorthand ends before its entry. Write 0 for any section that has no players"
+  expect refused("") == "flute: {ends}"
+  expect refused("2 2 - 4") == "tuba: {ends}"
+  expect refused("2 2 - 4 1 - tmp str")
+    == "tuba: it's the last section, but \"- tmp str\" comes after it"
+}
+
+test "a dash out of place is refused, even if the number of entries is right" {
+  dash = "a dash is in its place, so an entry up to here is missing or extra"
+  expect refused("- 2 2 4 1") == "flute: {dash}"
+  expect refused("2 - 4 1 0") == "oboe: {dash}"
+  expect refused("2 2 - - 4 1") == "horn: {dash}"
+  expect refused("2 2 4 - 1") == "tuba: {dash}"
+}
+
+test "marks that hint at a doubling or a choice aren't headcounts" {
+  entry = each("*3", "+3", "=3", "-3", "3d1", "2+1", "2-3", "3/Eh", "3(Eh)", "3?", "Eh", "3]")
+  expect refused("2 {entry} - 4 1")
+    == "oboe: expected a headcount in plain digits, but found \"{entry}\""
+}
+
+test "a headcount can't be left out, or be too large to count" {
+  expect refused("[1.2] 2 4 1") == "flute: it has no headcount"
+  digits = each("72057594037927937", "99999999999999999999")
+  expect refused("2 2 {digits} 1") == "horn: the headcount {digits} is too large to count"
+}
+
+test "broken brackets are blamed on their own section" {
+  expect refused(each("2 2[1.2 4 1", "2 2[1.2 2[1.2] 1")) == "oboe: its [ isn't closed"
+  expect refused("2 2[1.2]4 1") == "oboe: \"4\" comes straight after its brackets"
+  expect refused("2 2[1][2] 4 1") == "oboe: \"[2]\" comes straight after its brackets"
+}
+
+test "a blank chair or doubling is refused" {
+  expect refused("0[] 2 4 1") == "flute: chair 1 has a blank in place of an instrument"
+  chairs = each("1..3", "1.", "1.2/", "1./pic", "1.2//pic")
+  expect refused("2[{chairs}] 2 4 1") == "flute: chair 2 has a blank in place of an instrument"
+}
