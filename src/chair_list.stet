@@ -6,7 +6,8 @@
 //     tuba: 0 players
 //
 //     2 players in all
-import ./seating { Chair, Section, count_players }
+import ./convention { Convention, without_comment }
+import ./seating { Chair, Entry, Section, WrittenChair, count_players, parse_headcount, refusal }
 
 // Passes the list to `add` a line at a time, since a few digits of shorthand can make a long one.
 pub fn write<E>(sections: [Section], add: fn(Str) fails E) {
@@ -26,4 +27,93 @@ fn describe(chair: Chair) -> Text {
   main = chair.instruments[0]
   doublings = chair.instruments[1..]
   if doublings.is_empty() { main } else { "{main}, doubling {doublings.join(", ")}" }
+}
+
+// A fault in a line that belongs to no section.
+pub data BadLine { line_number: Int, reason: Text }
+
+// The total is kept as its digits, since it can be larger than any one number that can be read.
+data Total { line_number: Int, digits: Text }
+
+// A heading's headcount, and the chairs on the lines below it.
+data Listed { headcount: Size, chairs: List<WrittenChair> = [] }
+
+// What has been read so far. `current` is the section of the latest heading.
+type Reading { sections: Map<Text, Listed> = Map(), current: Text? = none, total: Total? = none }
+
+// Returns the checked sections in the convention's order, whatever their order in the list.
+pub fn read(rules: Convention, text: Str) -> List<Section> {
+  var reading = Reading {}
+  for index, line in text.lines() { reading.add_line(rules, index + 1, without_comment(line)) }
+  var entries = List<Entry>()
+  for section in rules.sections() {
+    listed = reading.sections.get(section) else fail refusal(
+      section,
+      "it isn't in the list. Write \"{section}: 0 players\" if it has none",
+    )
+
+    entries.push(Entry { section, headcount: listed.headcount, chairs: listed.chairs })
+  }
+
+  // The sections are checked before the total, since they say better where a fault is.
+  sections = seating.check_entries(rules, entries)
+  counted = count_players(sections)
+  if reading.total is some(total) and total.digits != "{counted}" {
+    fail BadLine {
+      line_number: total.line_number,
+      reason: "the total is {total.digits}, but the sections have {players(counted)}",
+    }
+  }
+
+  sections
+}
+
+fn Reading.add_line(edit self, rules: Convention, line_number: Int, line: Str) {
+  if line.is_empty() { return }
+  if @total is not none {
+    fail BadLine { line_number, reason: "nothing can follow the total" }
+  }
+
+  if line.strip_suffix(" in all") is some(count) and is_digits(without_noun(count)) {
+    @total = Total { line_number, digits: without_noun(count) }
+  } else if not line[0].is_digit() and line.cut(':') is (name, some(count)) {
+    @add_heading(rules, name.trim(), count.trim())
+  } else {
+    section = @current
+      else fail BadLine { line_number, reason: "expected a heading such as \"flute: 2 players\"" }
+
+    chair = read_chair(line) else fail refusal(
+      section,
+      "line {line_number}, \"{line}\", isn't a chair such as \"3. flute, doubling piccolo\"",
+    )
+
+    @sections[section].chairs.push(chair)
+  }
+}
+
+fn Reading.add_heading(edit self, rules: Convention, section: Str, count: Str) {
+  if not rules.has_section(section) {
+    fail refusal(section, "it isn't a section in the convention")
+  }
+
+  if @sections.has(section) { fail refusal(section, "it's listed twice") }
+  @sections[section] = Listed { headcount: parse_headcount(section, without_noun(count)) }
+  @current = section
+}
+
+fn is_digits(text: Str) -> Bool {
+  not text.is_empty() and text.bytes.all(byte => byte.is_digit())
+}
+
+fn without_noun(count: Str) -> Str {
+  count.strip_suffix(" players") else count.strip_suffix(" player") else count
+}
+
+fn read_chair(line: Str) -> WrittenChair? {
+  (digits, rest) = line.cut('.')
+  number = try digits.parse_digits(10)
+  var words: List<Text> = (try rest).split(',').map(word => copy word.trim())
+  if words.size > 1 { words[1] = try words[1].strip_prefix("doubling ") }
+  if words.has("") { return none }
+  WrittenChair { number, words }
 }

@@ -1,0 +1,75 @@
+import ./samples { small }
+import ./seating { Refusal, Refusals }
+
+// Every section but the flutes.
+const others = "oboe: 0 players\nhorn: 1 player\n1. horn\ntuba: 0 players\n"
+
+fn refused(text: Str) -> Text? {
+  _ = read(small(), text) catch failure {
+    return match failure {
+      Refusal(one) => "{one.section}: {one.reason}"
+      Refusals(many) => many.all.map(one => "{one.section}: {one.reason}").join("\n")
+      BadLine(bad) => "line {bad.line_number}: {bad.reason}"
+    }
+  }
+
+  none
+}
+
+test "a list may have comments, abbreviations, any order of sections and no total" {
+  text = "# Tour\r\n{others}\nflute : 2\n\t1.flute # Ann: booked\n 2. pic ,doubling  fl, alto flute"
+  sections = read(small(), text)
+  expect sections.map(section => "{section.name} {section.headcount}")
+    == ["flute 2", "oboe 0", "horn 1", "tuba 0"]
+  expect sections[0].chair(0).instruments == ["flute"]
+  expect sections[0].chair(1).instruments == ["piccolo", "flute", "alto flute"]
+}
+
+test "a lost or added line is blamed on its section, and not on the total" {
+  expect refused("flute: 2 players\n1. flute\n{others}3 players in all")
+    == "flute: the headcount is 2, but 1 chair is listed"
+  expect refused("flute: 2 players\n{others}")
+    == "flute: the headcount is 2, but 0 chairs are listed"
+  expect refused("flute: 0 players\n1. flute\n{others}")
+    == "flute: the headcount is 0, but 1 chair is listed"
+}
+
+test "one chair can't be on two lines" {
+  expect refused("flute: 2 players\n1. flute\n1. piccolo\n{others}")
+    == "flute: chair 2 is numbered 1, but chairs count up from 1"
+}
+
+test "each section of the convention is listed once, and no other" {
+  expect refused(others) == "flute: it isn't in the list. Write \"flute: 0 players\" if it has none"
+  expect refused("{others}oboe: 0 players") == "oboe: it's listed twice"
+  expect refused("{others}harp: 0 players") == "harp: it isn't a section in the convention"
+}
+
+test "a heading needs a plain headcount" {
+  expect refused("flute:\n{others}") == "flute: it has no headcount"
+  expect refused("flute: 2 or 3 players\n{others}")
+    == "flute: expected a headcount in plain digits, but found \"2 or 3\""
+}
+
+test "a line that isn't a chair is never skipped" {
+  line = each(
+    "flute",
+    "1 flute",
+    "1.",
+    "1-2. flute",
+    "1. flute, pic",
+    "1. flute, doubling",
+    "1. flute, doubling pic,",
+  )
+  expect refused("flute: 1 player\n{line}\n{others}")
+    == "flute: line 2, \"{line}\", isn't a chair such as \"3. flute, doubling piccolo\""
+  expect refused("{line}\n{others}") == "line 1: expected a heading such as \"flute: 2 players\""
+}
+
+test "the total counts a doubling player once, and comes last" {
+  list = "flute: 1 player\n1. flute, doubling piccolo\n{others}"
+  expect refused("{list}2 players in all\n\n# end") is none
+  expect refused("{list}3 players in all")
+    == "line 7: the total is 3, but the sections have 2 players"
+  expect refused("{list}2 players in all\n1. tuba") == "line 8: nothing can follow the total"
+}
