@@ -2,7 +2,7 @@
 import cli
 import io
 import system
-import ./chair_list
+import ./chair_list { BadLine }
 import ./convention { BadConvention, Convention }
 import ./seating { Refusal, Refusals }
 import ./shorthand
@@ -16,6 +16,8 @@ data Options {
 
 type Command =
   | expand(shorthand: Text?)  // turn shorthand, in quotes or on standard input, into a chair list
+  // turn a chair list, in a file or on standard input, into shorthand
+  | collapse(list: cli.FileOrDash?)
 
 Options is cli.Cli { convention as "-c --convention FILE", command as "COMMAND" }
 
@@ -37,11 +39,19 @@ fn expand(rules: Convention, text: Str) {
   }
 }
 
+fn collapse(rules: Convention, text: Str) {
+  entries = chair_list.read(rules, text).map(section => seating.abbreviate(rules, section))
+  io.with_stdout(add => add("{shorthand.write_entries(rules, entries)}\n")) catch cause {
+    fail LostOutput { cause }
+  }
+}
+
 fn run(options: Options) {
   rules = convention.parse(io.read_text(options.convention.path()))
   match options.command {
     :expand(some(text)) => expand(rules, text)
     :expand(none) => expand(rules, read_input(none).trim_prefix("\u{feff}"))
+    :collapse(list) => collapse(rules, read_input(list?.path()))
   }
 }
 
@@ -64,6 +74,7 @@ fn main() -> u8 {
     return match failure {
       Refusal(refused) => report_refusals([refused])
       Refusals(refusals) => report_refusals(refusals.all)
+      BadLine(bad) => report(refused_code, "line {bad.line_number}: {bad.reason}")
       BadConvention(bad) => {
         line = bad.line_number.map(number => ", line {number}") else ""
         report(setup_code, "{options.convention.text()}{line}: {bad.mistake.message()}")

@@ -54,6 +54,38 @@ test "a refusal names each section, and nothing is converted" with scenarios {
   })
 }
 
+test "a list is collapsed from a file or from standard input" with scenarios {
+  expected = CommandResult { stdout: "3[1.2.3/pic] 2[1.Eh/oboe/afl] - 1 0\n" }
+  with_tool(() => {
+    write_file("list", "\u{feff}{sample_list}")
+    expect run_command("collapse -c house list") == expected
+    expect run_command("collapse -c house", input: sample_list) == expected
+    expect run_command("collapse -c house -", input: sample_list) == expected
+  })
+}
+
+test "a list can be collapsed by another convention" with scenarios {
+  with_tool(() => {
+    write_file(
+      "other",
+      "sections: tuba, horn, oboe, flute\nott = piccolo\nci = English horn\nob = oboe\nG = alto flute",
+    )
+
+    expect run_command("collapse -c other", input: sample_list)
+      == CommandResult { stdout: "0 1 2[1.ci/ob/G] 3[1.2.3/ott]\n" }
+  })
+}
+
+test "a list that disagrees with itself isn't converted" with scenarios {
+  with_tool(() => {
+    expect run_command("collapse -c house", input: sample_list.replace("  1. horn\n", ""))
+      == failure(1, ["horn: the headcount is 1, but 0 chairs are listed"])
+    expect run_command("collapse -c house", input: sample_list.replace("6 players", "9 players"))
+      == failure(1, ["line 12: the total is 9, but the sections have 6 players"])
+    expect run_command("collapse -c house gone") == failure(2, ["\"gone\": no such file or folder"])
+  })
+}
+
 test "a convention or an input that can't be read exits with 2" with scenarios {
   with_tool(() => {
     write_file("clash", "sections: horn\ncor = horn\ncor = cornet\n")

@@ -155,6 +155,35 @@ fn check_chair(convention: Convention, section: Str, place: Int, chair: WrittenC
   Chair { instruments }
 }
 
+// Returns a section's shortest entry, which is a bare headcount unless a chair needs spelling out.
+pub fn abbreviate(convention: Convention, section: Section) -> Entry {
+  name = section.name
+  headcount = section.headcount
+  if section.spelled_out is some(chairs) and chairs.any(chair => chair.instruments != [name]) {
+    var written = List<WrittenChair>()
+    for index, chair in chairs {
+      written.push(abbreviate_chair(convention, name, index + 1, chair))
+    }
+
+    return Entry { section: name, headcount, chairs: written }
+  }
+
+  Entry { section: name, headcount, chairs: none }
+}
+
+// A chair is numbered only if its main instrument is the section's own.
+fn abbreviate_chair(
+  convention: Convention,
+  section: Str,
+  place: Int,
+  chair: Chair,
+) -> WrittenChair {
+  var words = chair.instruments.map(instrument => convention.abbreviation(instrument))
+  if chair.instruments[0] != section { return WrittenChair { number: none, words } }
+  words[0] = section
+  WrittenChair { number: place, words }
+}
+
 pub fn count_players(sections: [Section]) -> i128 {
   claim result == sections.sum(section => section.headcount)
 

@@ -78,3 +78,26 @@ fn read_chair(section: Str, place: Int, text: Str) -> WrittenChair {
   if number is not none { words[0] = section }
   WrittenChair { number, words }
 }
+
+// Writes one line. The entries have to be in the convention's order.
+pub fn write_entries(convention: Convention, entries: [Entry]) -> Text {
+  var line = ""
+  for index, entry in entries {
+    if index > 0 {
+      line.add(
+        if convention.separates(entries[index - 1].section, entry.section) { " - " } else { " " }
+      )
+    }
+
+    line.add("{entry.headcount}")
+    if entry.chairs is some(chairs) { line.add("[{chairs.map(write_chair).join(".")}]") }
+  }
+
+  line
+}
+
+fn write_chair(chair: WrittenChair) -> Text {
+  var words = copy chair.words
+  if chair.number is some(number) { words[0] = "{number}" }
+  words.join("/")
+}

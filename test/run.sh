@@ -32,6 +32,9 @@ END
 expect_exit 0 "$PROGRAM" expand -c house '3[1.2.3/piccolo] 0'
 diff expected out
 
+expect_exit 0 "$PROGRAM" collapse -c house expected
+test "$(cat out)" = '3[1.2.3/pic] 0'
+
 expect_exit 1 "$PROGRAM" expand -c house '4[1.2.3/piccolo] 0'
 expect_text err 'flute: the headcount is 4, but 3 chairs are listed'
 test ! -s out
