@@ -86,6 +86,19 @@ spec fn describes(convention: Convention, entry: Entry, section: Section) -> Boo
     }
 }
 
+// The chair's instruments are all different, and each has its full name from the convention.
+spec fn is_known_chair(convention: Convention, chair: Chair) -> Bool {
+  (every name in chair.instruments { convention.instrument(name) == name })
+    and every i in 0..chair.instruments.size {
+      every j in 0..i { chair.instruments[i] != chair.instruments[j] }
+    }
+}
+
+spec fn has_known_chairs(convention: Convention, section: Section) -> Bool {
+  chairs = section.spelled_out else return true
+  every i in 0..chairs.size { is_known_chair(convention, chairs[i]) }
+}
+
 // Checks every entry, so that one run reports all the sections that need mending.
 pub fn check_entries(convention: Convention, entries: [Entry]) -> List<Section> {
   claim succeeds == every entry in entries { is_sound(convention, entry) }
@@ -111,6 +124,7 @@ pub fn check_entries(convention: Convention, entries: [Entry]) -> List<Section> 
 pub fn check_entry(convention: Convention, entry: Entry) -> Section {
   claim succeeds == is_sound(convention, entry)
   claim if succeeds { describes(convention, entry, result) }
+  claim if succeeds { has_known_chairs(convention, result) }
   claim if fails Refusal(refused) { refused.section == entry.section }
 
   name = entry.section
@@ -135,6 +149,7 @@ pub fn check_entry(convention: Convention, entry: Entry) -> Section {
 fn check_chair(convention: Convention, section: Str, place: Int, chair: WrittenChair) -> Chair {
   claim succeeds == is_clear(convention, place, chair)
   claim if succeeds { spells(convention, chair, result) }
+  claim if succeeds { is_known_chair(convention, result) }
 
   if chair.number is some(number) and number != place {
     fail refusal(section, "chair {place} is numbered {number}, but chairs count up from 1")
@@ -157,11 +172,22 @@ fn check_chair(convention: Convention, section: Str, place: Int, chair: WrittenC
 
 // Returns a section's shortest entry, which is a bare headcount unless a chair needs spelling out.
 pub fn abbreviate(convention: Convention, section: Section) -> Entry {
+  claim if has_known_chairs(convention, section) {
+    is_sound(convention, result) and describes(convention, result, section)
+  }
+
   name = section.name
   headcount = section.headcount
   if section.spelled_out is some(chairs) and chairs.any(chair => chair.instruments != [name]) {
     var written = List<WrittenChair>()
     for index, chair in chairs {
+      invariant written.size == index
+      invariant if has_known_chairs(convention, section) {
+        every i in 0..index {
+          is_clear(convention, i + 1, written[i]) and spells(convention, written[i], chairs[i])
+        }
+      }
+
       written.push(abbreviate_chair(convention, name, index + 1, chair))
     }
 
@@ -178,10 +204,27 @@ fn abbreviate_chair(
   place: Int,
   chair: Chair,
 ) -> WrittenChair {
+  claim if is_known_chair(convention, chair) {
+    is_clear(convention, place, result) and spells(convention, result, chair)
+  }
+
   var words = chair.instruments.map(instrument => convention.abbreviation(instrument))
   if chair.instruments[0] != section { return WrittenChair { number: none, words } }
   words[0] = section
   WrittenChair { number: place, words }
+}
+
+// Abbreviating a checked section gives an entry that's accepted, with every player still there and
+// every instrument on the same chair.
+pub proof fn abbreviating_keeps_every_chair(convention: Convention, entry: Entry) {
+  require is_sound(convention, entry)
+
+  spec before = check_entry(convention, entry)
+  claim is_sound(convention, abbreviate(convention, before))
+
+  spec after = check_entry(convention, abbreviate(convention, before))
+  claim after.name == before.name and after.headcount == before.headcount
+  claim every i in 0..before.headcount { after.chair(i) == before.chair(i) }
 }
 
 pub fn count_players(sections: [Section]) -> i128 {
