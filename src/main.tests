@@ -1,6 +1,6 @@
 // These tests run the real main on a simulated machine.
 import server/scenarios { CommandResult, run_command, start_command, write_file }
-import ./samples { small_convention }
+import ./samples { small, small_convention }
 
 fn with_tool(scene: fn()) {
   scenarios.run(main, autostart: false, files: [("house", small_convention)], scene)
@@ -107,4 +107,127 @@ test "a reader that goes away ends the tool with 141" with scenarios {
     process.close_output()
     expect process.wait_for_exit(1m) == 141
   })
+}
+
+// The instruments of the small convention, with the word that's written for each and another that's
+// also read.
+table Instrument | title: Str     | written: Str | other: Str {
+  flute          | "flute"        | "fl"         | "flute"
+  oboe           | "oboe"         | "oboe"       | "oboe"
+  horn           | "horn"         | "horn"       | "horn"
+  tuba           | "tuba"         | "tuba"       | "tuba"
+  piccolo        | "piccolo"      | "pic"        | "picc"
+  alto_flute     | "alto flute"   | "afl"        | "alto flute"
+  english_horn   | "English horn" | "Eh"         | "English horn"
+}
+
+// A player with no `lead` plays the section's own instrument.
+data Player { lead: Instrument?, extras: List<Instrument>, is_spelled_oddly: Bool }
+
+// One section as a librarian might type it, as it's listed, and as it should come back.
+data Texts { typed: Text, listed: Text, collapsed: Text }
+
+// Works the texts out from the players, without any of the program's code.
+fn model(own: Instrument, team: [Player]) -> Texts {
+  var typed = List<Text>(), collapsed = List<Text>(), needs_brackets = false
+  var listed = "{own.title}: {team.size.with_noun("player")}\n"
+  for index, player in team {
+    lead = player.lead else own
+    var usual: Text = if lead == own { "{index + 1}" } else { lead.written }
+    var odd: Text = lead.other
+    listed.add("  {index + 1}. {lead.title}")
+    var held: List<Instrument> = [lead]
+    for extra in player.extras {
+      if held.has(extra) { continue }
+      listed.add(if held.size == 1 { ", doubling {extra.title}" } else { ", {extra.title}" })
+      usual.add("/{extra.written}")
+      odd.add(" / {extra.other}")
+      held.push(extra)
+    }
+
+    listed.add("\n")
+    if lead != own or held.size > 1 { needs_brackets = true }
+    typed.push(if player.is_spelled_oddly { odd } else { usual })
+    collapsed.push(usual)
+  }
+
+  count = "{team.size}"
+  is_bare = not needs_brackets and team.all(player => not player.is_spelled_oddly)
+  Texts {
+    typed: if is_bare { count } else { "{count}[{typed.join(".")}]" },
+    listed,
+    collapsed: if needs_brackets { "{count}[{collapsed.join(".")}]" } else { count },
+  }
+}
+
+test "any orchestra goes to a list and back as the model says" (
+  flutes: List<Player>,
+  oboes: List<Player>,
+  horns: List<Player>,
+  tubas: List<Player>,
+) with scenarios {
+  (a, b, c, d) =
+    (model(:flute, flutes), model(:oboe, oboes), model(:horn, horns), model(:tuba, tubas))
+  total = flutes.size + oboes.size + horns.size + tubas.size
+  list = "{a.listed}{b.listed}{c.listed}{d.listed}\n{total.with_noun("player")} in all\n"
+  collapsed = "{a.collapsed} {b.collapsed} - {c.collapsed} {d.collapsed}\n"
+  with_tool(() => {
+    expect run_command("expand -c house", input: "{a.typed} {b.typed} {c.typed} {d.typed}")
+      == CommandResult { stdout: list }
+    expect run_command("collapse -c house", input: list) == CommandResult { stdout: collapsed }
+    expect run_command("expand -c house", input: collapsed) == CommandResult { stdout: list }
+  })
+}
+
+test "names that look like the list's own words survive the round trip" with scenarios {
+  name = each("doubling", "doubling x", "x in all", "x players", "sections", "x - 2", "flûte", "笛")
+  with_tool(() => {
+    write_file("odd", "sections: {name}, horn")
+    text = "2[1/horn.horn/{name}] 1[{name}]\n"
+    list = run_command("expand -c odd", input: text).stdout
+    expect run_command("collapse -c odd", input: list) == CommandResult { stdout: text }
+  })
+}
+
+test "losing or repeating any one heading or chair of a list is noticed" {
+  var lines = sample_list.lines()
+  at = each(0..10)
+  if each(true, false) { lines.insert(at, lines[at]) } else { _ = lines.remove(at) }
+  expect chair_list.read(small(), lines.join("\n")) fails _
+}
+
+test "shorthand with any one slip names a section, or else survives the round trip" {
+  rules = small()
+  text = "3[1.2/afl.pic/fl] 2 - 2[1.2/tuba] 0"
+  at = each(0..text.size)
+  slip = each("", " ", "0", "2", "[", "]", ".", "/", "-", "#", "x", "é", "\n")
+  damaged = text[..at] + slip + text[at + each(0, 1)..]
+  sections = seating.check_entries(rules, shorthand.read_entries(rules, damaged)) catch failure {
+    match failure {
+      Refusal(one) => expect rules.has_section(one.section)
+      Refusals(many) =>
+        expect many.all.size > 0 and many.all.all(one => rules.has_section(one.section))
+    }
+
+    return
+  }
+
+  var list = ""
+  chair_list.write(sections, line => list.add(line))
+  entries = chair_list.read(rules, list).map(section => seating.abbreviate(rules, section))
+  collapsed = shorthand.write_entries(rules, entries)
+  var again = ""
+  chair_list.write(
+    seating.check_entries(rules, shorthand.read_entries(rules, collapsed)),
+    line => again.add(line),
+  )
+
+  expect again == list
+}
+
+test "no text makes a reader panic" (position: u16, junk: Text) {
+  at = Int(position) % sample_list.size
+  _ = chair_list.read(small(), sample_list[..at] + junk + sample_list[at..]) catch _ {}
+  _ = shorthand.read_entries(small(), junk) catch _ {}
+  _ = convention.parse(junk) catch _ {}
 }
