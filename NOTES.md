@@ -15,3 +15,20 @@
    entry, and an abbreviation with two meanings are all refused.
 4. A refusal names the section at fault, and no part of a conversion is printed.
 5. Going to a chair list and back keeps every player, and leaves each doubling on the same chair.
+
+## Other rules that a user would notice
+- Reading stops at the first entry or line that can't be read. If all can be read, every section that
+  fails its check is reported, each with its first fault.
+- With too few entries, the section named is the first one left without an entry, which may not be
+  the one that was forgotten. With too many, it's the last section. So strings, percussion and the
+  like have to be cut off, unless the convention gives them sections.
+- A list's wrong total, and a line before its first heading or after its total, belong to no section,
+  so they're refused by their line number.
+- Any instrument in the convention can be played in any section. Its player counts only in that one.
+- An instrument is known only if it's a section or has an abbreviation. For one with no short form,
+  write `ocarina = ocarina`.
+- Numbered parts, such as `pic2`, need a line of their own in the convention: `pic2 = piccolo 2`.
+- A dash may be `-`, `--`, an en dash or an em dash. It never stands for 0.
+- Runs of spaces, and how an accent was typed, make no difference to a name.
+- Comments in a list aren't kept in the shorthand.
+- A headcount has no limit but the machine's count, 2^56.
