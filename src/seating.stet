@@ -99,16 +99,33 @@ spec fn has_known_chairs(convention: Convention, section: Section) -> Bool {
   every i in 0..chairs.size { is_known_chair(convention, chairs[i]) }
 }
 
+spec fn sections_at_fault(convention: Convention, entries: [Entry]) -> [Text] {
+  entries.filter(entry => not is_sound(convention, entry)).map(entry => entry.section)
+}
+
 // Checks every entry, so that one run reports all the sections that need mending.
-pub fn check_entries(convention: Convention, entries: [Entry]) -> List<Section> {
+pub fn check_entries(convention: Convention, entries: [Entry]) -> List<Section> fails Refusals {
   claim succeeds == every entry in entries { is_sound(convention, entry) }
   claim if succeeds {
     result.size == entries.size
       and every i in 0..entries.size { describes(convention, entries[i], result[i]) }
   }
 
+  // The refusals name each section that's at fault, in order, and no other.
+  claim if fails Refusals(refusals) {
+    refusals.all.map(refused => refused.section) == sections_at_fault(convention, entries)
+  }
+
   var sections = List<Section>(), refusals = List<Refusal>()
-  for entry in entries {
+  for index, entry in entries {
+    invariant refusals.map(refused => refused.section)
+      == sections_at_fault(convention, entries[..index])
+    invariant refusals.is_empty() == every i in 0..index { is_sound(convention, entries[i]) }
+    invariant if refusals.is_empty() {
+      sections.size == index
+        and every i in 0..index { describes(convention, entries[i], sections[i]) }
+    }
+
     section = check_entry(convention, entry) catch refused {
       refusals.push(refused)
       continue
