@@ -43,6 +43,10 @@ type Reading { sections: Map<Text, Listed> = Map(), current: Text? = none, total
 
 // Returns the checked sections in the convention's order, whatever their order in the list.
 pub fn read(rules: Convention, text: Str) -> List<Section> {
+  claim if succeeds {
+    every section in result { seating.has_known_chairs(rules, section) }
+  }
+
   var reading = Reading {}
   for index, line in text.lines() { reading.add_line(rules, index + 1, without_comment(line)) }
   var entries = List<Entry>()

@@ -94,7 +94,7 @@ spec fn is_known_chair(convention: Convention, chair: Chair) -> Bool {
     }
 }
 
-spec fn has_known_chairs(convention: Convention, section: Section) -> Bool {
+pub spec fn has_known_chairs(convention: Convention, section: Section) -> Bool {
   chairs = section.spelled_out else return true
   every i in 0..chairs.size { is_known_chair(convention, chairs[i]) }
 }
@@ -109,6 +109,10 @@ pub fn check_entries(convention: Convention, entries: [Entry]) -> List<Section> 
   claim if succeeds {
     result.size == entries.size
       and every i in 0..entries.size { describes(convention, entries[i], result[i]) }
+  }
+
+  claim if succeeds {
+    every section in result { has_known_chairs(convention, section) }
   }
 
   // The refusals name each section that's at fault, in order, and no other.
@@ -189,9 +193,8 @@ fn check_chair(convention: Convention, section: Str, place: Int, chair: WrittenC
 
 // Returns a section's shortest entry, which is a bare headcount unless a chair needs spelling out.
 pub fn abbreviate(convention: Convention, section: Section) -> Entry {
-  claim if has_known_chairs(convention, section) {
-    is_sound(convention, result) and describes(convention, result, section)
-  }
+  proved require has_known_chairs(convention, section)
+  claim is_sound(convention, result) and describes(convention, result, section)
 
   name = section.name
   headcount = section.headcount
@@ -199,10 +202,8 @@ pub fn abbreviate(convention: Convention, section: Section) -> Entry {
     var written = List<WrittenChair>()
     for index, chair in chairs {
       invariant written.size == index
-      invariant if has_known_chairs(convention, section) {
-        every i in 0..index {
-          is_clear(convention, i + 1, written[i]) and spells(convention, written[i], chairs[i])
-        }
+      invariant every i in 0..index {
+        is_clear(convention, i + 1, written[i]) and spells(convention, written[i], chairs[i])
       }
 
       written.push(abbreviate_chair(convention, name, index + 1, chair))
@@ -221,9 +222,8 @@ fn abbreviate_chair(
   place: Int,
   chair: Chair,
 ) -> WrittenChair {
-  claim if is_known_chair(convention, chair) {
-    is_clear(convention, place, result) and spells(convention, result, chair)
-  }
+  proved require is_known_chair(convention, chair)
+  claim is_clear(convention, place, result) and spells(convention, result, chair)
 
   var words = chair.instruments.map(instrument => convention.abbreviation(instrument))
   if chair.instruments[0] != section { return WrittenChair { number: none, words } }
