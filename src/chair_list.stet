@@ -41,14 +41,42 @@ data Listed { headcount: Size, chairs: List<WrittenChair> = [] }
 // What has been read so far. `current` is the section of the latest heading.
 type Reading { sections: Map<Text, Listed> = Map(), current: Text? = none, total: Total? = none }
 
+spec fn states_total(line: [u8], digits: [u8]) -> Bool {
+  digits.size > 0
+    and (every byte in digits { '0' <= byte <= '9' })
+    and (line == digits + " players in all"
+      or line == digits + " player in all"
+      or line == digits + " in all")
+}
+
 // Returns the checked sections in the convention's order, whatever their order in the list.
 pub fn read(rules: Convention, text: Str) -> List<Section> {
+  claim if succeeds { result.map(section => section.name) == rules.sections() }
   claim if succeeds {
     every section in result { seating.has_known_chairs(rules, section) }
   }
 
+  // If any line states a total, it's the sum of the headcounts.
+  claim if succeeds {
+    every line in text.lines() {
+      every digits: Text {
+        if states_total(without_comment(line), digits) { digits == "{count_players(result)}" }
+      }
+    }
+  }
+
   var reading = Reading {}
-  for index, line in text.lines() { reading.add_line(rules, index + 1, without_comment(line)) }
+  lines = text.lines()
+  for index, line in lines {
+    invariant every i in 0..index {
+      every digits: Text {
+        if states_total(without_comment(lines[i]), digits) { reading.total?.digits == digits }
+      }
+    }
+
+    reading.add_line(rules, index + 1, without_comment(line))
+  }
+
   var entries = List<Entry>()
   for section in rules.sections() {
     listed = reading.sections.get(section) else fail refusal(
@@ -73,6 +101,11 @@ pub fn read(rules: Convention, text: Str) -> List<Section> {
 }
 
 fn Reading.add_line(edit self, rules: Convention, line_number: Int, line: Str) {
+  claim if old @total is not none { @total == old @total }
+  claim every digits: Text {
+    if succeeds and states_total(line, digits) { @total?.digits == digits }
+  }
+
   if line.is_empty() { return }
   if @total is not none {
     fail BadLine { line_number, reason: "nothing can follow the total" }

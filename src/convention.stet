@@ -12,9 +12,18 @@ pub type Convention {
   // An instrument's full name and its abbreviation both read back as that instrument.
   claim every _, instrument in @meanings { @meanings.get(instrument) == instrument }
   claim every instrument, word in @abbreviations { @meanings.get(word) == instrument }
+  // A section's name means the section's own instrument.
+  claim every section, _ in @groups { @meanings.get(section) == section }
 
 // Returns the names of the sections, in shorthand order. Each is named after its own instrument.
-pub fn Convention.sections(self) -> List<Text> { @groups.keys() }
+pub fn Convention.sections(self) -> List<Text> {
+  // No section comes twice.
+  claim every i in 0..result.size {
+    every j in 0..i { result[i] != result[j] }
+  }
+
+  @groups.keys()
+}
 
 pub fn Convention.has_section(self, name: Str) -> Bool { @groups.has(name) }
 
@@ -61,6 +70,8 @@ pub fn Mistake.message(self) -> Text {
 pub data BadConvention { line_number: Int?, mistake: Mistake }
 
 pub fn parse(text: Str) -> Convention {
+  claim if succeeds { result.sections().size > 0 }
+
   var convention = Convention {}
   for index, line in text.lines() {
     convention.add_line(without_comment(line), index) catch mistake {

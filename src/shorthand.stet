@@ -1,12 +1,15 @@
 // The shorthand, such as `3[1.2.3/pic] 2 2 2 - 4 2 3 1`.
 import ./convention { Convention, tidy }
-import ./seating { Entry, WrittenChair, parse_headcount, refusal }
+import ./seating { Entry, Refusal, WrittenChair, parse_headcount, refusal }
 
 const dashes: List<Text> = ["-", "--", "–", "—"]
 
 // Returns an entry for each section. It stops at the first that can't be read, since there's no
 // telling which sections the later ones belong to.
 pub fn read_entries(convention: Convention, text: Str) -> List<Entry> {
+  claim if succeeds { result.map(entry => entry.section) == convention.sections() }
+  claim if fails Refusal(refused) { convention.has_section(refused.section) }
+
   tokens = split_entries(tidy(text))
   sections = convention.sections()
   var entries = List<Entry>(), at = 0
@@ -53,6 +56,9 @@ fn split_entries(text: Str) -> List<Text> {
 }
 
 fn read_entry(section: Str, token: Str) -> Entry {
+  claim if succeeds { result.section == section }
+  claim if fails Refusal(refused) { refused.section == section }
+
   (count, rest) = token.cut('[')
   headcount = parse_headcount(section, count.trim())
   details = rest else return Entry { section, headcount, chairs: none }
