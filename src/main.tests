@@ -1,5 +1,6 @@
 // These tests run the real main on a simulated machine.
 import server/scenarios { CommandResult, run_command, start_command, write_file }
+import ./model { Plans, Player, case_of, instrument, section_texts }
 import ./samples { small, small_convention }
 
 fn with_tool(scene: fn()) {
@@ -109,65 +110,26 @@ test "a reader that goes away ends the tool with 141" with scenarios {
   })
 }
 
-// The instruments of the small convention, with the word that's written for each and another that's
-// also read.
-table Instrument | title: Str     | written: Str | other: Str {
-  flute          | "flute"        | "fl"         | "flute"
-  oboe           | "oboe"         | "oboe"       | "oboe"
-  horn           | "horn"         | "horn"       | "horn"
-  tuba           | "tuba"         | "tuba"       | "tuba"
-  piccolo        | "piccolo"      | "pic"        | "picc"
-  alto_flute     | "alto flute"   | "afl"        | "alto flute"
-  english_horn   | "English horn" | "Eh"         | "English horn"
-}
-
-// A player with no `lead` plays the section's own instrument.
-data Player { lead: Instrument?, extras: List<Instrument>, is_spelled_oddly: Bool }
-
-// One section as a librarian might type it, as it's listed, and as it should come back.
-data Texts { typed: Text, listed: Text, collapsed: Text }
-
-// Works the texts out from the players, without any of the program's code.
-fn model(own: Instrument, team: [Player]) -> Texts {
-  var typed = List<Text>(), collapsed = List<Text>(), needs_brackets = false
-  var listed = "{own.title}: {team.size.with_noun("player")}\n"
-  for index, player in team {
-    lead = player.lead else own
-    var usual: Text = if lead == own { "{index + 1}" } else { lead.written }
-    var odd: Text = lead.other
-    listed.add("  {index + 1}. {lead.title}")
-    var held: List<Instrument> = [lead]
-    for extra in player.extras {
-      if held.has(extra) { continue }
-      listed.add(if held.size == 1 { ", doubling {extra.title}" } else { ", {extra.title}" })
-      usual.add("/{extra.written}")
-      odd.add(" / {extra.other}")
-      held.push(extra)
-    }
-
-    listed.add("\n")
-    if lead != own or held.size > 1 { needs_brackets = true }
-    typed.push(if player.is_spelled_oddly { odd } else { usual })
-    collapsed.push(usual)
-  }
-
-  count = "{team.size}"
-  is_bare = not needs_brackets and team.all(player => not player.is_spelled_oddly)
-  Texts {
-    typed: if is_bare { count } else { "{count}[{typed.join(".")}]" },
-    listed,
-    collapsed: if needs_brackets { "{count}[{collapsed.join(".")}]" } else { count },
-  }
-}
-
 test "any orchestra goes to a list and back as the model says" (
   flutes: List<Player>,
   oboes: List<Player>,
   horns: List<Player>,
   tubas: List<Player>,
 ) with scenarios {
-  (a, b, c, d) =
-    (model(:flute, flutes), model(:oboe, oboes), model(:horn, horns), model(:tuba, tubas))
+  known = [
+    instrument(["flute", "fl"]),
+    instrument(["oboe"]),
+    instrument(["horn"]),
+    instrument(["tuba"]),
+    instrument(["piccolo", "pic", "picc"]),
+    instrument(["alto flute", "afl"]),
+    instrument(["English horn", "Eh"]),
+  ]
+
+  a = section_texts(known, known[0], flutes, flutes.size)
+  b = section_texts(known, known[1], oboes, oboes.size)
+  c = section_texts(known, known[2], horns, horns.size)
+  d = section_texts(known, known[3], tubas, tubas.size)
   total = flutes.size + oboes.size + horns.size + tubas.size
   list = "{a.listed}{b.listed}{c.listed}{d.listed}\n{total.with_noun("player")} in all\n"
   collapsed = "{a.collapsed} {b.collapsed} - {c.collapsed} {d.collapsed}\n"
@@ -176,6 +138,31 @@ test "any orchestra goes to a list and back as the model says" (
       == CommandResult { stdout: list }
     expect run_command("collapse -c house", input: list) == CommandResult { stdout: collapsed }
     expect run_command("expand -c house", input: collapsed) == CommandResult { stdout: list }
+  })
+}
+
+test "under any convention, an orchestra goes to a list and back as the model says" (plans: Plans)
+    with scenarios {
+  case = case_of(plans, with_miscounts: false)
+  list = CommandResult { stdout: case.texts.listed }
+  with_tool(() => {
+    write_file("own", case.convention)
+    expect run_command("expand -c own", input: case.texts.typed) == list
+    expect run_command("collapse -c own", input: case.texts.listed)
+      == CommandResult { stdout: case.texts.collapsed }
+    expect run_command("expand -c own", input: case.texts.collapsed) == list
+  })
+}
+
+test "under any convention, both commands name just the miscounted sections" (plans: Plans)
+    with scenarios {
+  case = case_of(plans, with_miscounts: true)
+  if case.refusals.is_empty() { return }
+  refused = failure(1, case.refusals.map(message => message[..]))
+  with_tool(() => {
+    write_file("own", case.convention)
+    expect run_command("expand -c own", input: case.texts.typed) == refused
+    expect run_command("collapse -c own", input: case.texts.listed) == refused
   })
 }
 
