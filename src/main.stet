@@ -47,6 +47,9 @@ fn collapse(rules: Convention, text: Str) {
 }
 
 fn run(options: Options) {
+  // Whatever goes wrong with the input, no part of a conversion is printed.
+  claim succeeds or fails LostOutput or io.printed() == ""
+
   rules = convention.parse(io.read_text(options.convention.path()))
   match options.command {
     :expand(some(text)) => expand(rules, text)
@@ -61,6 +64,10 @@ fn report(exit_code: u8, message: Str) -> u8 {
 }
 
 fn report_refusals(refusals: [Refusal]) -> u8 {
+  claim every refused in refusals {
+    report(message: "{refused.section}: {refused.reason}") called
+  }
+
   for refused in refusals {
     _ = report(refused_code, "{refused.section}: {refused.reason}")
   }
@@ -69,6 +76,8 @@ fn report_refusals(refusals: [Refusal]) -> u8 {
 }
 
 fn main() -> u8 {
+  claim if run failed _ { result != 0 }
+
   options = cli.read<Options>("chairs", reject_repeats: true) catch e { return cli.report(e) }
   run(options) catch failure {
     return match failure {
