@@ -14,6 +14,18 @@ pub type Convention {
   claim every instrument, word in @abbreviations { @meanings.get(word) == instrument }
   // A section's name means the section's own instrument.
   claim every section, _ in @groups { @meanings.get(section) == section }
+  // Every word can be written in shorthand and in a list.
+  claim every word, _ in @meanings { is_name(word) }
+
+// A name can't be taken for a number, be trimmed, or be split by either format.
+pub spec fn is_name(name: [u8]) -> Bool {
+  name.size > 0
+    and name[0] is not ' ' | '0'..='9'
+    and name[name.size - 1] != ' '
+    and every byte in name {
+      byte >= ' ' and byte is not '[' | ']' | '.' | '/' | ',' | ':' | '#'
+    }
+}
 
 // Returns the names of the sections, in shorthand order. Each is named after its own instrument.
 pub fn Convention.sections(self) -> List<Text> {
@@ -98,6 +110,8 @@ fn Convention.add_line(edit self, line: Str, index: Int) {
 }
 
 fn parse_name(text: Str) -> Text {
+  claim if succeeds { is_name(result) }
+
   name = text.trim()
   starts_with_letter = name.char_list().first() is some(first) and unicode.is_letter(first)
   has_punctuation = punctuation.bytes.any(mark => name.bytes.has(mark))
@@ -107,21 +121,41 @@ fn parse_name(text: Str) -> Text {
     fail Mistake.bad_name(name)
   }
 
+  prove every at in 0..name.size { name[at] >= ' ' } by { control_byte_is_unsafe(name, at) }
   name
 }
 
+proof fn control_byte_is_unsafe(text: Str, at: Int) {
+  require 0 <= at < text.size
+  claim if text[at] < ' ' { text.char_list().any(c => c.is_unsafe_to_print()) }
+
+  if text[at] < ' ' {
+    utf8_chars_cut(text, at)
+    spec index = utf8_chars(text[..at]).size
+    prove utf8_chars(text[at..])[0] == text[at]
+    prove utf8_chars(text)[index] == text[at]
+    prove text.char_list()[index].is_unsafe_to_print()
+  }
+}
+
 fn Convention.add_section(edit self, name: Str, group: Int) {
+  proved require is_name(name)
+
   if @has_section(name) { fail Mistake.repeated_section(name) }
   @add_instrument(name)
   @groups[name] = group
 }
 
 fn Convention.add_instrument(edit self, name: Str) {
+  proved require is_name(name)
+
   @refuse_other_meaning(name, name)
   @meanings[name] = name
 }
 
 fn Convention.add_abbreviation(edit self, word: Str, instrument: Str) {
+  proved require is_name(word) and is_name(instrument)
+
   // A word that has a meaning is never given another one.
   claim every known, meaning in old @meanings { @meanings.get(known) == meaning }
 
