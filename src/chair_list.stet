@@ -9,21 +9,75 @@
 import ./convention { Convention, without_comment }
 import ./seating { Chair, Entry, Section, WrittenChair, count_players, parse_headcount, refusal }
 
-// Passes the list to `add` a line at a time, since a few digits of shorthand can make a long one.
-pub fn write<E>(sections: [Section], add: fn(Str) fails E) {
-  for section in sections {
-    add("{section.name}: {players(section.headcount)}\n")
-    for index in 0..section.headcount { add("  {index + 1}. {describe(section.chair(index))}\n") }
-  }
+// The next few functions say exactly how a list is spelled, for the claims of the writer and the
+// reader.
+spec fn players_text(count: Int) -> [u8] {
+  signed_decimal(count) + if count == 1 { " player" } else { " players" }
+}
 
-  add("\n{players(count_players(sections))} in all\n")
+spec fn heading_line(section: Section) -> [u8] {
+  section.name + ": " + players_text(section.headcount)
+}
+
+spec fn instruments_text(chair: Chair) -> [u8] {
+  names = chair.instruments
+  if names.size == 1 { names[0] } else { names[0] + ", doubling " + names[1..].join(", ") }
+}
+
+spec fn chair_line(section: Section, index: Int) -> [u8] {
+  if not 0 <= index < section.headcount { return "" }
+  signed_decimal(index + 1) + ". " + instruments_text(section.chair(index))
+}
+
+spec fn total_line(sections: [Section]) -> [u8] {
+  players_text(sections.sum(section => section.headcount)) + " in all"
+}
+
+spec fn chair_text(section: Section, index: Int) -> [u8] {
+  opaque
+  "  " + chair_line(section, index) + "\n"
+}
+
+pub spec fn heading_text(section: Section) -> [u8] { heading_line(section) + "\n" }
+
+pub spec fn chairs_text(section: Section) -> [u8] {
+  range_list(0, section.headcount).flat_map(index => chair_text(section, index))
+}
+
+pub spec fn section_text(section: Section) -> [u8] { heading_text(section) + chairs_text(section) }
+
+pub spec fn text_of(sections: [Section]) -> [u8] {
+  sections.flat_map(section_text) + "\n" + total_line(sections) + "\n"
+}
+
+// Passes a section to `add` a line at a time, since a few digits of shorthand can make a long one.
+pub fn write_section<E>(section: Section, add: fn(Str) fails E) {
+  add("{section.name}: {players(section.headcount)}\n")
+  for index in 0..section.headcount { add(write_chair(section, index)) }
+}
+
+fn write_chair(section: Section, index: Int) -> Text {
+  claim result == chair_text(section, index)
+
+  "  {index + 1}. {describe(section.chair(index))}\n"
+}
+
+// Returns what follows the last section.
+pub fn write_total(sections: [Section]) -> Text {
+  claim result == "\n" + total_line(sections) + "\n"
+
+  "\n{players(count_players(sections))} in all\n"
 }
 
 fn players(count: i128) -> Text {
+  claim result == players_text(count)
+
   if count == 1 { "1 player" } else { "{count} players" }
 }
 
 fn describe(chair: Chair) -> Text {
+  claim result == instruments_text(chair)
+
   main = chair.instruments[0]
   doublings = chair.instruments[1..]
   if doublings.is_empty() { main } else { "{main}, doubling {doublings.join(", ")}" }

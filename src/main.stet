@@ -4,7 +4,7 @@ import io
 import system
 import ./chair_list { BadLine }
 import ./convention { BadConvention, Convention }
-import ./seating { Refusal, Refusals }
+import ./seating { Refusal, Refusals, Section }
 import ./shorthand
 
 // Converts between wind and brass shorthand, such as 3[1.2.3/pic] 2 2 2 - 4 2 3 1, and a chair
@@ -33,17 +33,51 @@ fn read_input(path: Path?) -> Text {
 }
 
 fn expand(rules: Convention, text: Str) {
-  sections = seating.check_entries(rules, shorthand.read_entries(rules, text))
-  io.with_stdout(add => chair_list.write(sections, line => add(line))) catch cause {
+  claim if succeeds {
+    io.printed()
+      == chair_list.text_of(seating.check_entries(rules, shorthand.read_entries(rules, text)))
+  }
+
+  print_list(seating.check_entries(rules, shorthand.read_entries(rules, text)))
+}
+
+fn collapse(rules: Convention, text: Str) {
+  claim if succeeds {
+    io.printed()
+      == shorthand.text_of(rules, seating.abbreviate_all(rules, chair_list.read(rules, text)))
+        + "\n"
+  }
+
+  entries = seating.abbreviate_all(rules, chair_list.read(rules, text))
+  print("{shorthand.write_entries(rules, entries)}\n")
+}
+
+fn print_list(sections: [Section]) {
+  claim if succeeds { io.printed() == chair_list.text_of(sections) }
+
+  for index, section in sections {
+    invariant io.printed() == sections[..index].flat_map(chair_list.section_text)
+
+    print_section(section)
+  }
+
+  print(chair_list.write_total(sections))
+}
+
+fn print_section(section: Section) {
+  claim if succeeds {
+    io.printed() == chair_list.heading_text(section) + chair_list.chairs_text(section)
+  }
+
+  io.with_stdout(add => chair_list.write_section(section, line => add(line))) catch cause {
     fail LostOutput { cause }
   }
 }
 
-fn collapse(rules: Convention, text: Str) {
-  entries = chair_list.read(rules, text).map(section => seating.abbreviate(rules, section))
-  io.with_stdout(add => add("{shorthand.write_entries(rules, entries)}\n")) catch cause {
-    fail LostOutput { cause }
-  }
+fn print(text: Str) {
+  claim if succeeds { io.printed() == text }
+
+  io.with_stdout(add => add(text)) catch cause { fail LostOutput { cause } }
 }
 
 fn run(options: Options) {

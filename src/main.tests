@@ -183,6 +183,12 @@ test "losing or repeating any one heading or chair of a list is noticed" {
   expect chair_list.read(small(), lines.join("\n")) fails _
 }
 
+fn list_of(sections: [Section]) -> Text {
+  var list = ""
+  for section in sections { chair_list.write_section(section, line => list.add(line)) }
+  list + chair_list.write_total(sections)
+}
+
 test "shorthand with any one slip names a section, or else survives the round trip" {
   rules = small()
   text = "3[1.2/afl.pic/fl] 2 - 2[1.2/tuba] 0"
@@ -199,17 +205,10 @@ test "shorthand with any one slip names a section, or else survives the round tr
     return
   }
 
-  var list = ""
-  chair_list.write(sections, line => list.add(line))
-  entries = chair_list.read(rules, list).map(section => seating.abbreviate(rules, section))
+  list = list_of(sections)
+  entries = seating.abbreviate_all(rules, chair_list.read(rules, list))
   collapsed = shorthand.write_entries(rules, entries)
-  var again = ""
-  chair_list.write(
-    seating.check_entries(rules, shorthand.read_entries(rules, collapsed)),
-    line => again.add(line),
-  )
-
-  expect again == list
+  expect list_of(seating.check_entries(rules, shorthand.read_entries(rules, collapsed))) == list
 }
 
 test "no text makes a reader panic" (position: u16, junk: Text) {

@@ -191,8 +191,18 @@ fn check_chair(convention: Convention, section: Str, place: Int, chair: WrittenC
   Chair { instruments }
 }
 
+pub fn abbreviate_all(convention: Convention, sections: [Section]) -> List<Entry> {
+  proved require every section in sections { has_known_chairs(convention, section) }
+  claim result.size == sections.size
+  claim every i in 0..sections.size {
+    is_sound(convention, result[i]) and describes(convention, result[i], sections[i])
+  }
+
+  sections.map(section => abbreviate(convention, section))
+}
+
 // Returns a section's shortest entry, which is a bare headcount unless a chair needs spelling out.
-pub fn abbreviate(convention: Convention, section: Section) -> Entry {
+fn abbreviate(convention: Convention, section: Section) -> Entry {
   proved require has_known_chairs(convention, section)
   claim is_sound(convention, result) and describes(convention, result, section)
 

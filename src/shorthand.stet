@@ -4,6 +4,41 @@ import ./seating { Entry, Refusal, WrittenChair, parse_headcount, refusal }
 
 const dashes: List<Text> = ["-", "--", "–", "—"]
 
+// The next few functions say exactly how entries are spelled, for the claims of the writer and the
+// reader.
+spec fn chair_words(chair: WrittenChair) -> [[u8]] {
+  words = chair.words.map(word => word.bytes)
+  if chair.number is some(number) and words.size > 0 {
+    [signed_decimal(number)] + words[1..]
+  } else {
+    words
+  }
+}
+
+spec fn chair_text(chair: WrittenChair) -> [u8] { chair_words(chair).join("/") }
+
+spec fn entry_text(entry: Entry) -> [u8] {
+  count = signed_decimal(entry.headcount)
+  chairs = entry.chairs else return count
+  count + "[" + chairs.map(chair_text).join(".") + "]"
+}
+
+// The first `count` entries, with a dash between groups.
+spec fn tokens_of(convention: Convention, entries: [Entry], count: Int) -> [[u8]] {
+  if not 0 < count <= entries.size { return [] }
+  earlier = tokens_of(convention, entries, count - 1)
+  entry = entries[count - 1]
+  if count > 1 and convention.separates(entries[count - 2].section, entry.section) {
+    earlier + ["-"] + [entry_text(entry)]
+  } else {
+    earlier + [entry_text(entry)]
+  }
+}
+
+pub spec fn text_of(convention: Convention, entries: [Entry]) -> [u8] {
+  tokens_of(convention, entries, entries.size).join(" ")
+}
+
 // Returns an entry for each section. It stops at the first that can't be read, since there's no
 // telling which sections the later ones belong to.
 pub fn read_entries(convention: Convention, text: Str) -> List<Entry> {
@@ -87,8 +122,12 @@ fn read_chair(section: Str, place: Int, text: Str) -> WrittenChair {
 
 // Writes one line. The entries have to be in the convention's order.
 pub fn write_entries(convention: Convention, entries: [Entry]) -> Text {
+  claim result == text_of(convention, entries)
+
   var line = ""
   for index, entry in entries {
+    invariant line == tokens_of(convention, entries, index).join(" ")
+
     if index > 0 {
       line.add(
         if convention.separates(entries[index - 1].section, entry.section) { " - " } else { " " }
@@ -103,6 +142,8 @@ pub fn write_entries(convention: Convention, entries: [Entry]) -> Text {
 }
 
 fn write_chair(chair: WrittenChair) -> Text {
+  claim result == chair_text(chair)
+
   var words = copy chair.words
   if chair.number is some(number) { words[0] = "{number}" }
   words.join("/")
