@@ -72,22 +72,26 @@ pub fn read_entries(convention: Convention, text: Str) -> List<Entry> {
   entries
 }
 
-// Splits at spaces, apart from those inside brackets or just before them.
-fn split_entries(text: Str) -> List<Text> {
-  var tokens = List<Text>(), is_in_brackets = false
-  for word in text.words() {
-    if (is_in_brackets or word.starts_with("[")) and not tokens.is_empty() {
-      tokens[tokens.size - 1].add(" {word}")
-    } else {
-      tokens.push(word)
-    }
-
-    if word.bytes.last_where(byte => byte is '[' | ']') is some(bracket) {
-      is_in_brackets = bracket == '['
-    }
+// Splits tidy text at spaces, apart from those inside brackets or just before them.
+fn split_entries(text: Str) -> List<Str> {
+  var tokens = List<Str>(), rest = text
+  while not rest.is_empty() {
+    end = token_end(rest)
+    tokens.push(rest[..end])
+    rest = rest[end..].trim_prefix(" ")
   }
 
   tokens
+}
+
+fn token_end(text: Str) -> Size {
+  var is_in_brackets = false
+  for at, byte in text.bytes {
+    if byte is '[' | ']' { is_in_brackets = byte == '[' }
+    if byte == ' ' and not is_in_brackets and text.get(at + 1) != '[' { return at }
+  }
+
+  text.size
 }
 
 fn read_entry(section: Str, token: Str) -> Entry {

@@ -72,3 +72,32 @@ test "a blank chair or doubling is refused" {
   chairs = each("1..3", "1.", "1.2/", "1./pic", "1.2//pic")
   expect refused("2[{chairs}] 2 4 1") == "flute: chair 2 has a blank in place of an instrument"
 }
+
+// A model of `split_entries`, which goes a word at a time.
+fn split_by_words(text: Str) -> List<Text> {
+  var tokens = List<Text>(), is_in_brackets = false
+  for word in text.words() {
+    if (is_in_brackets or word.starts_with("[")) and not tokens.is_empty() {
+      tokens[tokens.size - 1].add(" {word}")
+    } else {
+      tokens.push(word)
+    }
+
+    if word.bytes.last_where(byte => byte is '[' | ']') is some(bracket) {
+      is_in_brackets = bracket == '['
+    }
+  }
+
+  tokens
+}
+
+test "every short text is split as the model says" {
+  var texts: List<Text> = [""]
+  for _ in 0..7 {
+    texts = texts.flat_map(text => ["é", " ", "[", "]"].map(piece => text + piece))
+    for text in texts {
+      tidied = tidy(text)
+      expect split_entries(tidied).map(token => copy token) == split_by_words(tidied)
+    }
+  }
+}
