@@ -36,6 +36,10 @@ pub fn refusal(section: Str, reason: Str) -> Refusal { Refusal { section, reason
 pub data Refusals { all: List<Refusal> }
 
 pub fn parse_headcount(section: Str, text: Str) -> Size {
+  claim every headcount: Size {
+    if text == signed_decimal(headcount) { succeeds and result == headcount }
+  }
+
   if text.is_empty() { fail refusal(section, "it has no headcount") }
   if not text.bytes.all(byte => byte.is_digit()) {
     fail refusal(section, "expected a headcount in plain digits, but found \"{text}\"")

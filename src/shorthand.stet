@@ -1,5 +1,8 @@
 // The shorthand, such as `3[1.2.3/pic] 2 2 2 - 4 2 3 1`.
-import ./convention { Convention, tidy }
+part proofs/shorthand
+
+import ./convention { Convention, is_name, tidy }
+import ./proofs/joining
 import ./seating { Entry, Refusal, WrittenChair, parse_headcount, refusal }
 
 const dashes: List<Text> = ["-", "--", "–", "—"]
@@ -39,16 +42,66 @@ pub spec fn text_of(convention: Convention, entries: [Entry]) -> [u8] {
   tokens_of(convention, entries, entries.size).join(" ")
 }
 
+// A chair's number takes the place of its first word, so that has to be the section's name.
+spec fn is_writable_chair(section: Str, chair: WrittenChair) -> Bool {
+  chair.words.size > 0
+    and (every word in chair.words { is_name(word) })
+    and if chair.number is some(number) { number >= 0 and chair.words[0] == section } else { true }
+}
+
+spec fn is_writable(entry: Entry) -> Bool {
+  chairs = entry.chairs else return true
+  chairs.size > 0 and every chair in chairs { is_writable_chair(entry.section, chair) }
+}
+
+// There's an entry for each section, in order, and shorthand can hold each of them.
+pub spec fn are_writable(convention: Convention, entries: [Entry]) -> Bool {
+  entries.map(entry => entry.section) == convention.sections()
+    and every entry in entries { is_writable(entry) }
+}
+
 // Returns an entry for each section. It stops at the first that can't be read, since there's no
 // telling which sections the later ones belong to.
 pub fn read_entries(convention: Convention, text: Str) -> List<Entry> {
   claim if succeeds { result.map(entry => entry.section) == convention.sections() }
   claim if fails Refusal(refused) { convention.has_section(refused.section) }
 
+  // Written entries read back as they were.
+  claim every written: List<Entry> {
+    if are_writable(convention, written) and tidy(text) == text_of(convention, written) {
+      succeeds and result == written
+    }
+  }
+
   tokens = split_entries(tidy(text))
+  prove every written: List<Entry> {
+    if are_writable(convention, written) and tidy(text) == text_of(convention, written) {
+      are_tokens_of(convention, written, tokens)
+    }
+  } by {
+    entries_are_tokens(convention, written, written.size)
+    line_splits_into_tokens(tokens_of(convention, written, written.size))
+  }
+
   sections = convention.sections()
   var entries = List<Entry>(), at = 0
   for index, section in sections {
+    invariant every written: List<Entry> {
+      if are_tokens_of(convention, written, tokens) {
+        index <= written.size
+          and entries == written[..index]
+          and at == tokens_of(convention, written, index).size
+      }
+    }
+
+    prove every written: List<Entry> {
+      if are_tokens_of(convention, written, tokens) {
+        has_entry_at(convention, written, index, tokens)
+      }
+    } by {
+      next_tokens(convention, written, index, tokens)
+    }
+
     starts_group = index > 0 and convention.separates(sections[index - 1], section)
     if starts_group and at < tokens.size and dashes.has(tokens[at]) { at += 1 }
     token = tokens.get(at) else fail refusal(
@@ -74,8 +127,12 @@ pub fn read_entries(convention: Convention, text: Str) -> List<Entry> {
 
 // Splits tidy text at spaces, apart from those inside brackets or just before them.
 fn split_entries(text: Str) -> List<Str> {
+  claim result.map(token => token.bytes) == tokens_in(text)
+
   var tokens = List<Str>(), rest = text
   while not rest.is_empty() {
+    invariant tokens.map(token => token.bytes) + tokens_in(rest) == tokens_in(text)
+
     end = token_end(rest)
     tokens.push(rest[..end])
     rest = rest[end..].trim_prefix(" ")
@@ -85,8 +142,12 @@ fn split_entries(text: Str) -> List<Str> {
 }
 
 fn token_end(text: Str) -> Size {
+  claim result == token_end_from(text, 0, false)
+
   var is_in_brackets = false
   for at, byte in text.bytes {
+    invariant token_end_from(text, at, is_in_brackets) == token_end_from(text, 0, false)
+
     if byte is '[' | ']' { is_in_brackets = byte == '[' }
     if byte == ' ' and not is_in_brackets and text.get(at + 1) != '[' { return at }
   }
@@ -97,6 +158,17 @@ fn token_end(text: Str) -> Size {
 fn read_entry(section: Str, token: Str) -> Entry {
   claim if succeeds { result.section == section }
   claim if fails Refusal(refused) { refused.section == section }
+  claim every entry: Entry {
+    if is_writable(entry) and entry.section == section and token == entry_text(entry) {
+      succeeds and result == entry
+    }
+  }
+
+  prove every entry: Entry {
+    if is_writable(entry) and token == entry_text(entry) { splits_into(token, entry) }
+  } by {
+    entry_splits_into_chairs(entry)
+  }
 
   (count, rest) = token.cut('[')
   headcount = parse_headcount(section, count.trim())
@@ -108,12 +180,33 @@ fn read_entry(section: Str, token: Str) -> Entry {
   }
 
   var chairs = List<WrittenChair>()
-  for chair in inside.split('.') { chairs.push(read_chair(section, chairs.size + 1, chair)) }
+  texts = inside.split('.').list()
+  for index, text in texts {
+    invariant chairs.size == index
+    invariant every i in 0..index {
+      every chair: WrittenChair {
+        if is_writable_chair(section, chair) and texts[i] == chair_text(chair) {
+          chairs[i] == chair
+        }
+      }
+    }
+
+    chairs.push(read_chair(section, index + 1, text))
+  }
+
   Entry { section, headcount, chairs }
 }
 
 // A number at the front of a chair stands for the section's own instrument.
 fn read_chair(section: Str, place: Int, text: Str) -> WrittenChair {
+  claim every chair: WrittenChair {
+    if is_writable_chair(section, chair) and text == chair_text(chair) {
+      succeeds and result == chair
+    }
+  } by {
+    chair_splits_into_words(section, chair)
+  }
+
   var words: List<Text> = text.split('/').map(word => copy word.trim())
   if words.has("") {
     fail refusal(section, "chair {place} has a blank in place of an instrument")
