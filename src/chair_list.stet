@@ -6,7 +6,10 @@
 //     tuba: 0 players
 //
 //     2 players in all
-import ./convention { Convention, without_comment }
+part proofs/list_lines
+
+import ./convention { Convention, is_name, without_comment }
+import ./proofs/joining
 import ./seating { Chair, Entry, Section, WrittenChair, count_players, parse_headcount, refusal }
 
 // The next few functions say exactly how a list is spelled, for the claims of the writer and the
@@ -160,13 +163,39 @@ fn Reading.add_line(edit self, rules: Convention, line_number: Int, line: Str) {
     if succeeds and states_total(line, digits) { @total?.digits == digits }
   }
 
+  // Each kind of line that's written is accepted in its place, and adds just what it says.
+  spec is_open = old @total is none
+  claim if line.is_empty() { succeeds and identical(self, old self) }
+  claim every digits: Text {
+    if is_open and states_total(line, digits) {
+      succeeds and identical(self, Reading { ..old self, total: @total })
+    }
+  }
+
+  claim every section: Section {
+    if is_open
+        and splits_as_heading(line, section)
+        and rules.has_section(section.name)
+        and not (old @sections).has(section.name) {
+      succeeds and adds_heading(old self, self, section)
+    }
+  }
+
+  claim every place: Int {
+    every chair: Chair {
+      if is_open and splits_as_chair(line, place, chair) and old @current is some(name) {
+        succeeds and adds_chair(old self, self, name, place, chair)
+      }
+    }
+  }
+
   if line.is_empty() { return }
   if @total is not none {
     fail BadLine { line_number, reason: "nothing can follow the total" }
   }
 
-  if line.strip_suffix(" in all") is some(count) and is_digits(without_noun(count)) {
-    @total = Total { line_number, digits: without_noun(count) }
+  if read_total(line) is some(digits) {
+    @total = Total { line_number, digits }
   } else if not line[0].is_digit() and line.cut(':') is (name, some(count)) {
     @add_heading(rules, name.trim(), count.trim())
   } else {
@@ -192,15 +221,35 @@ fn Reading.add_heading(edit self, rules: Convention, section: Str, count: Str) {
   @current = section
 }
 
+fn read_total(line: Str) -> Str? {
+  claim every digits: Text { (result == digits) == states_total(line, digits) }
+  claim if line.has('.') or line.has(':') { result is none }
+
+  digits = without_noun(try line.strip_suffix(" in all"))
+  if is_digits(digits) { digits } else { none }
+}
+
 fn is_digits(text: Str) -> Bool {
   not text.is_empty() and text.bytes.all(byte => byte.is_digit())
 }
 
 fn without_noun(count: Str) -> Str {
+  claim every headcount: Size {
+    if count == players_text(headcount) { result == signed_decimal(headcount) }
+  }
+
   count.strip_suffix(" players") else count.strip_suffix(" player") else count
 }
 
 fn read_chair(line: Str) -> WrittenChair? {
+  claim every place: Int {
+    every chair: Chair {
+      if splits_as_chair(line, place, chair) {
+        result == WrittenChair { number: place, words: chair.instruments }
+      }
+    }
+  }
+
   (digits, rest) = line.cut('.')
   number = try digits.parse_digits(10)
   var words: List<Text> = (try rest).split(',').map(word => copy word.trim())
