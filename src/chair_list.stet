@@ -6,11 +6,14 @@
 //     tuba: 0 players
 //
 //     2 players in all
-part proofs/list_lines
+part proofs/list_lines, proofs/whole_list
 
 import ./convention { Convention, is_name, without_comment }
 import ./proofs/joining
-import ./seating { Chair, Entry, Section, WrittenChair, count_players, parse_headcount, refusal }
+import ./seating {
+  Chair, Entry, Section, WrittenChair, count_players, describes, is_orchestra, is_sound,
+  parse_headcount, refusal,
+}
 
 // The next few functions say exactly how a list is spelled, for the claims of the writer and the
 // reader.
@@ -106,12 +109,28 @@ spec fn states_total(line: [u8], digits: [u8]) -> Bool {
       or line == digits + " in all")
 }
 
+spec fn section_lines(section: Section) -> List<[u8]> {
+  [heading_line(section)]
+    + range_list(0, section.headcount).map(index => chair_line(section, index))
+}
+
+// The lines of the sections' list, without their indents.
+pub spec fn lines_of(sections: [Section]) -> [[u8]] {
+  sections.flat_map(section_lines) + ["", total_line(sections)]
+}
+
+// The text is this orchestra's list, once each line is tidied and has lost any comment.
+pub spec fn lists(rules: Convention, text: Str, sections: [Section]) -> Bool {
+  is_orchestra(rules, sections)
+    and text.lines().size == lines_of(sections).size
+    and every i in 0..text.lines().size {
+      without_comment(text.lines()[i]) == lines_of(sections)[i]
+    }
+}
+
 // Returns the checked sections in the convention's order, whatever their order in the list.
 pub fn read(rules: Convention, text: Str) -> List<Section> {
-  claim if succeeds { result.map(section => section.name) == rules.sections() }
-  claim if succeeds {
-    every section in result { seating.has_known_chairs(rules, section) }
-  }
+  claim if succeeds { is_orchestra(rules, result) }
 
   // If any line states a total, it's the sum of the headcounts.
   claim if succeeds {
@@ -120,6 +139,39 @@ pub fn read(rules: Convention, text: Str) -> List<Section> {
         if states_total(without_comment(line), digits) { digits == "{count_players(result)}" }
       }
     }
+  }
+
+  // A written list reads back with the same chairs.
+  claim every written: List<Section> {
+    if lists(rules, text, written) { succeeds and seating.have_same_chairs(result, written) }
+  }
+
+  reading = read_lines(rules, text)
+
+  // The sections are checked before the total, since they say better where a fault is.
+  sections = seating.check_entries(rules, reading.entries(rules))
+  counted = count_players(sections)
+  if reading.total is some(total) and total.digits != "{counted}" {
+    fail BadLine {
+      line_number: total.line_number,
+      reason: "the total is {total.digits}, but the sections have {players(counted)}",
+    }
+  }
+
+  sections
+}
+
+fn read_lines(rules: Convention, text: Str) -> Reading {
+  claim if succeeds {
+    every line in text.lines() {
+      every digits: Text {
+        if states_total(without_comment(line), digits) { result.total?.digits == digits }
+      }
+    }
+  }
+
+  claim every written: List<Section> {
+    if lists(rules, text, written) { succeeds and has_read_all(result, written) }
   }
 
   var reading = Reading {}
@@ -131,30 +183,66 @@ pub fn read(rules: Convention, text: Str) -> List<Section> {
       }
     }
 
-    reading.add_line(rules, index + 1, without_comment(line))
-  }
+    invariant every written: List<Section> {
+      if lists(rules, text, written) { has_read(reading, written, index) }
+    }
 
-  var entries = List<Entry>()
-  for section in rules.sections() {
-    listed = reading.sections.get(section) else fail refusal(
-      section,
-      "it isn't in the list. Write \"{section}: 0 players\" if it has none",
-    )
+    content = without_comment(line)
+    spec before = reading
+    prove every written: List<Section> {
+      if lists(rules, text, written) { is_expected(rules, before, written, index, content) }
+    } by {
+      next_line_is_expected(rules, before, written, index)
+    }
 
-    entries.push(Entry { section, headcount: listed.headcount, chairs: listed.chairs })
-  }
-
-  // The sections are checked before the total, since they say better where a fault is.
-  sections = seating.check_entries(rules, entries)
-  counted = count_players(sections)
-  if reading.total is some(total) and total.digits != "{counted}" {
-    fail BadLine {
-      line_number: total.line_number,
-      reason: "the total is {total.digits}, but the sections have {players(counted)}",
+    reading.add_line(rules, index + 1, content)
+    prove every written: List<Section> {
+      if lists(rules, text, written) { has_read(reading, written, index + 1) }
+    } by {
+      reading_goes_on(rules, before, reading, written, index)
     }
   }
 
-  sections
+  prove every written: List<Section> {
+    if lists(rules, text, written) { has_read_all(reading, written) }
+  } by {
+    reading_ends(reading, written)
+  }
+
+  reading
+}
+
+fn Reading.entries(self, rules: Convention) -> List<Entry> {
+  claim if succeeds { result.map(entry => entry.section) == rules.sections() }
+  claim every written: List<Section> {
+    if is_orchestra(rules, written) and has_read_all(self, written) {
+      succeeds and every i in 0..written.size {
+        is_sound(rules, result[i]) and describes(rules, result[i], written[i])
+      }
+    }
+  }
+
+  entries = rules.sections().map(section => @entry(section))
+  prove every written: List<Section> {
+    every i in 0..written.size {
+      if is_orchestra(rules, written) and has_read_all(self, written) {
+        is_sound(rules, entries[i]) and describes(rules, entries[i], written[i])
+      }
+    }
+  } by {
+    seating.orchestra_has_names(rules, written, i)
+  }
+
+  entries
+}
+
+fn Reading.entry(self, section: Str) -> Entry {
+  listed = @sections.get(section) else fail refusal(
+    section,
+    "it isn't in the list. Write \"{section}: 0 players\" if it has none",
+  )
+
+  Entry { section, headcount: listed.headcount, chairs: listed.chairs }
 }
 
 fn Reading.add_line(edit self, rules: Convention, line_number: Int, line: Str) {

@@ -1,6 +1,6 @@
 // The rules that both directions share. Shorthand and chair lists are each read into entries, and
 // only an entry that passes `check_entry` becomes a Section, which is what gets printed.
-import ./convention { Convention }
+import ./convention { Convention, is_name }
 
 // A chair as it was written, before any checks. The first word is the player's main instrument, and
 // the rest are doublings. A chair that's written without a number has none.
@@ -65,7 +65,7 @@ spec fn is_clear(convention: Convention, place: Int, chair: WrittenChair) -> Boo
     }
 }
 
-spec fn is_sound(convention: Convention, entry: Entry) -> Bool {
+pub spec fn is_sound(convention: Convention, entry: Entry) -> Bool {
   chairs = entry.chairs else return true
   chairs.size == entry.headcount
     and every i in 0..chairs.size { is_clear(convention, i + 1, chairs[i]) }
@@ -79,7 +79,7 @@ spec fn spells(convention: Convention, written: WrittenChair, chair: Chair) -> B
 }
 
 // The section has just the players that the entry asks for, each on the chair that it gives them.
-spec fn describes(convention: Convention, entry: Entry, section: Section) -> Bool {
+pub spec fn describes(convention: Convention, entry: Entry, section: Section) -> Bool {
   section.name == entry.section
     and section.headcount == entry.headcount
     and if entry.chairs is some(written) {
@@ -101,6 +101,34 @@ spec fn is_known_chair(convention: Convention, chair: Chair) -> Bool {
 pub spec fn has_known_chairs(convention: Convention, section: Section) -> Bool {
   chairs = section.spelled_out else return true
   every i in 0..chairs.size { is_known_chair(convention, chairs[i]) }
+}
+
+// There's a section for each of the convention's, in its order, and all their chairs are known.
+pub spec fn is_orchestra(convention: Convention, sections: [Section]) -> Bool {
+  sections.map(section => section.name) == convention.sections()
+    and every section in sections { has_known_chairs(convention, section) }
+}
+
+// Both have the same sections and players, and the same instruments on each chair.
+pub spec fn have_same_chairs(first: [Section], second: [Section]) -> Bool {
+  first.size == second.size and every i in 0..first.size {
+    first[i].name == second[i].name
+      and first[i].headcount == second[i].headcount
+      and every place in 0..first[i].headcount { first[i].chair(place) == second[i].chair(place) }
+  }
+}
+
+pub proof fn orchestra_has_names(convention: Convention, sections: [Section], index: Int) {
+  require is_orchestra(convention, sections), 0 <= index < sections.size
+
+  spec section = sections[index]
+  claim convention.has_section(section.name) and is_name(section.name)
+  claim every place in 0..section.headcount {
+    is_known_chair(convention, section.chair(place))
+      and every name in section.chair(place).instruments { is_name(name) }
+  }
+
+  prove section.name == convention.sections()[index]
 }
 
 spec fn sections_at_fault(convention: Convention, entries: [Entry]) -> [Text] {

@@ -11,7 +11,7 @@ spec fn splits_as_heading(line: [u8], section: Section) -> Bool {
     and count.trim() == players_text(section.headcount)
 }
 
-pub proof fn heading_splits(section: Section) {
+proof fn heading_splits(section: Section) {
   require is_name(section.name)
   claim splits_as_heading(heading_line(section), section)
 
@@ -58,7 +58,7 @@ spec fn splits_as_chair(line: [u8], number: Int, chair: Chair) -> Bool {
     }
 }
 
-pub proof fn chair_line_splits(section: Section, index: Int) {
+proof fn chair_line_splits(section: Section, index: Int) {
   require 0 <= index < section.headcount
   require every name in section.chair(index).instruments { is_name(name) }
 
