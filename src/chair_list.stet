@@ -6,7 +6,7 @@
 //     tuba: 0 players
 //
 //     2 players in all
-part proofs/list_lines, proofs/whole_list
+part proofs/list_lines, proofs/whole_list, proofs/list_text
 
 import ./convention { Convention, is_name, without_comment }
 import ./proofs/joining
@@ -100,6 +100,7 @@ data Listed { headcount: Size, chairs: List<WrittenChair> = [] }
 
 // What has been read so far. `current` is the section of the latest heading.
 type Reading { sections: Map<Text, Listed> = Map(), current: Text? = none, total: Total? = none }
+  claim if @current is some(section) { @sections.has(section) }
 
 spec fn states_total(line: [u8], digits: [u8]) -> Bool {
   digits.size > 0

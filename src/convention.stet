@@ -21,6 +21,7 @@ pub type Convention {
 pub spec fn is_name(name: [u8]) -> Bool {
   name.size > 0
     and name[0] is not ' ' | '0'..='9'
+    and not name.starts_with("\u{feff}")
     and name[name.size - 1] != ' '
     and every byte in name {
       byte >= ' ' and byte is not '[' | ']' | '.' | '/' | ',' | ':' | '#'

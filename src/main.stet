@@ -1,4 +1,6 @@
 // The command: it reads the convention and the input, converts, and prints the result.
+part round_trip
+
 import cli
 import io
 import system
@@ -34,11 +36,10 @@ fn read_input(path: Path?) -> Text {
 
 fn expand(rules: Convention, text: Str) {
   claim if succeeds {
-    io.printed()
-      == chair_list.text_of(seating.check_entries(rules, shorthand.read_entries(rules, text)))
+    io.printed() == chair_list.text_of(shorthand.read(rules, text))
   }
 
-  print_list(seating.check_entries(rules, shorthand.read_entries(rules, text)))
+  print_list(shorthand.read(rules, text))
 }
 
 fn collapse(rules: Convention, text: Str) {

@@ -195,7 +195,7 @@ test "shorthand with any one slip names a section, or else survives the round tr
   at = each(0..text.size)
   slip = each("", " ", "0", "2", "[", "]", ".", "/", "-", "#", "x", "é", "\n")
   damaged = text[..at] + slip + text[at + each(0, 1)..]
-  sections = seating.check_entries(rules, shorthand.read_entries(rules, damaged)) catch failure {
+  sections = shorthand.read(rules, damaged) catch failure {
     match failure {
       Refusal(one) => expect rules.has_section(one.section)
       Refusals(many) =>
@@ -208,12 +208,12 @@ test "shorthand with any one slip names a section, or else survives the round tr
   list = list_of(sections)
   entries = seating.abbreviate_all(rules, chair_list.read(rules, list))
   collapsed = shorthand.write_entries(rules, entries)
-  expect list_of(seating.check_entries(rules, shorthand.read_entries(rules, collapsed))) == list
+  expect list_of(shorthand.read(rules, collapsed)) == list
 }
 
 test "no text makes a reader panic" (position: u16, junk: Text) {
   at = Int(position) % sample_list.size
   _ = chair_list.read(small(), sample_list[..at] + junk + sample_list[at..]) catch _ {}
-  _ = shorthand.read_entries(small(), junk) catch _ {}
+  _ = shorthand.read(small(), junk) catch _ {}
   _ = convention.parse(junk) catch _ {}
 }

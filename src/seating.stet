@@ -103,6 +103,19 @@ pub spec fn has_known_chairs(convention: Convention, section: Section) -> Bool {
   every i in 0..chairs.size { is_known_chair(convention, chairs[i]) }
 }
 
+// In shorthand, a chair's number takes the place of its first word, so that has to be the section's
+// name.
+pub spec fn is_writable_chair(section: Str, chair: WrittenChair) -> Bool {
+  chair.words.size > 0
+    and (every word in chair.words { is_name(word) })
+    and if chair.number is some(number) { number >= 0 and chair.words[0] == section } else { true }
+}
+
+pub spec fn is_writable(entry: Entry) -> Bool {
+  chairs = entry.chairs else return true
+  chairs.size > 0 and every chair in chairs { is_writable_chair(entry.section, chair) }
+}
+
 // There's a section for each of the convention's, in its order, and all their chairs are known.
 pub spec fn is_orchestra(convention: Convention, sections: [Section]) -> Bool {
   sections.map(section => section.name) == convention.sections()
@@ -226,6 +239,8 @@ fn check_chair(convention: Convention, section: Str, place: Int, chair: WrittenC
 pub fn abbreviate_all(convention: Convention, sections: [Section]) -> List<Entry> {
   proved require every section in sections { has_known_chairs(convention, section) }
   claim result.size == sections.size
+  claim result.map(entry => entry.section) == sections.map(section => section.name)
+  claim every entry in result { is_writable(entry) }
   claim every i in 0..sections.size {
     is_sound(convention, result[i]) and describes(convention, result[i], sections[i])
   }
@@ -237,6 +252,7 @@ pub fn abbreviate_all(convention: Convention, sections: [Section]) -> List<Entry
 fn abbreviate(convention: Convention, section: Section) -> Entry {
   proved require has_known_chairs(convention, section)
   claim is_sound(convention, result) and describes(convention, result, section)
+  claim is_writable(result)
 
   name = section.name
   headcount = section.headcount
@@ -266,6 +282,7 @@ fn abbreviate_chair(
 ) -> WrittenChair {
   proved require is_known_chair(convention, chair)
   claim is_clear(convention, place, result) and spells(convention, result, chair)
+  claim if place > 0 { is_writable_chair(section, result) }
 
   var words = chair.instruments.map(instrument => convention.abbreviation(instrument))
   if chair.instruments[0] != section { return WrittenChair { number: none, words } }

@@ -3,7 +3,9 @@ part proofs/shorthand
 
 import ./convention { Convention, is_name, tidy }
 import ./proofs/joining
-import ./seating { Entry, Refusal, WrittenChair, parse_headcount, refusal }
+import ./seating {
+  Entry, Refusal, Section, WrittenChair, is_writable, is_writable_chair, parse_headcount, refusal,
+}
 
 const dashes: List<Text> = ["-", "--", "–", "—"]
 
@@ -42,27 +44,34 @@ pub spec fn text_of(convention: Convention, entries: [Entry]) -> [u8] {
   tokens_of(convention, entries, entries.size).join(" ")
 }
 
-// A chair's number takes the place of its first word, so that has to be the section's name.
-spec fn is_writable_chair(section: Str, chair: WrittenChair) -> Bool {
-  chair.words.size > 0
-    and (every word in chair.words { is_name(word) })
-    and if chair.number is some(number) { number >= 0 and chair.words[0] == section } else { true }
-}
-
-spec fn is_writable(entry: Entry) -> Bool {
-  chairs = entry.chairs else return true
-  chairs.size > 0 and every chair in chairs { is_writable_chair(entry.section, chair) }
-}
-
 // There's an entry for each section, in order, and shorthand can hold each of them.
 pub spec fn are_writable(convention: Convention, entries: [Entry]) -> Bool {
   entries.map(entry => entry.section) == convention.sections()
     and every entry in entries { is_writable(entry) }
 }
 
+// Returns the checked sections, in the convention's order.
+pub fn read(convention: Convention, text: Str) -> List<Section> {
+  claim if succeeds { seating.is_orchestra(convention, result) }
+
+  // Written entries are accepted exactly when they're sound, and then give the chairs that they
+  // say.
+  claim every written: List<Entry> {
+    if are_writable(convention, written) and tidy(text) == text_of(convention, written) {
+      succeeds == (every entry in written { seating.is_sound(convention, entry) })
+        and if succeeds {
+          result.size == written.size
+            and every i in 0..written.size { seating.describes(convention, written[i], result[i]) }
+        }
+    }
+  }
+
+  seating.check_entries(convention, read_entries(convention, text))
+}
+
 // Returns an entry for each section. It stops at the first that can't be read, since there's no
 // telling which sections the later ones belong to.
-pub fn read_entries(convention: Convention, text: Str) -> List<Entry> {
+fn read_entries(convention: Convention, text: Str) -> List<Entry> {
   claim if succeeds { result.map(entry => entry.section) == convention.sections() }
   claim if fails Refusal(refused) { convention.has_section(refused.section) }
 

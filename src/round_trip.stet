@@ -1,0 +1,38 @@
+// The spec's round trip, from text to text, in its two legs. The claims of `expand` and `collapse`
+// say that they print the texts that are named here.
+// - Each leg supposes that the printed text is already tidy, which is only tested.
+part of main
+
+// Whatever list `expand` prints, `collapse` accepts it, and finds the chairs of the shorthand.
+pub proof fn expanding_keeps_every_chair(rules: Convention, typed: Str, list: Str) {
+  require shorthand.read(rules, typed) succeeds
+
+  spec before = shorthand.read(rules, typed)
+
+  require list == chair_list.text_of(before), chair_list.is_tidy(list)
+
+  claim not (chair_list.read(rules, list) fails _)
+  claim if chair_list.read(rules, list) returns after { seating.have_same_chairs(after, before) }
+
+  chair_list.printed_text_lists(rules, before, list)
+}
+
+// Whatever shorthand `collapse` prints, `expand` accepts it, and finds the chairs of the list.
+pub proof fn collapsing_keeps_every_chair(rules: Convention, list: Str, collapsed: Str) {
+  require chair_list.read(rules, list) succeeds
+
+  spec before = chair_list.read(rules, list)
+
+  require seating.abbreviate_all(rules, before) returns _
+
+  spec line = shorthand.text_of(rules, seating.abbreviate_all(rules, before))
+
+  require collapsed == line + "\n", convention.tidy(collapsed) == line
+
+  claim not (shorthand.read(rules, collapsed) fails _)
+  claim if shorthand.read(rules, collapsed) returns after {
+    seating.have_same_chairs(after, before)
+  }
+
+  prove shorthand.are_writable(rules, seating.abbreviate_all(rules, before))
+}
