@@ -52,3 +52,21 @@ test "the convention that comes with the program can be read" {
   expect parse(standard_file.utf8_lossy()).sections()
     == ["flute", "oboe", "clarinet", "bassoon", "horn", "trumpet", "trombone", "tuba"]
 }
+
+// The proofs in round_trip.stet suppose this.
+test "a name with any character stays tidy beside each mark that's printed" {
+  set_time_limit(120s)
+  var name_count = 0
+  for code in 0..=0x10ffff {
+    char = Char.of(u32(code)) else continue
+    if unicode.category(char) is :unassigned | :private_use { continue }
+    for typed in ["{char}", "a{char}", "a {char}"] {
+      name = parse_name(tidy(typed)) catch _ { continue }
+      line = "{name}: 1. {name}, doubling {name} 3[{name}/{name}.{name}] {name}"
+      expect without_comment(line) == line
+      name_count += 1
+    }
+  }
+
+  expect name_count > 400_000
+}

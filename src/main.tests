@@ -154,6 +154,16 @@ test "under any convention, an orchestra goes to a list and back as the model sa
   })
 }
 
+// The proofs in round_trip.stet suppose this.
+test "under any convention, what's printed is already tidy" (plans: Plans) {
+  case = case_of(plans, with_miscounts: false)
+  rules = convention.parse(case.convention)
+  sections = shorthand.read(rules, case.texts.typed)
+  for line in list_of(sections).lines() { expect convention.without_comment(line) == line.trim() }
+  collapsed = shorthand.write_entries(rules, seating.abbreviate_all(rules, sections))
+  expect convention.tidy("{collapsed}\n") == collapsed
+}
+
 test "under any convention, both commands name just the miscounted sections" (plans: Plans)
     with scenarios {
   case = case_of(plans, with_miscounts: true)
