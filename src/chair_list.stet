@@ -63,6 +63,7 @@ pub fn write_section<E>(section: Section, add: fn(Str) fails E) {
 }
 
 fn write_chair(section: Section, index: Int) -> Text {
+  require 0 <= index < section.headcount
   claim result == chair_text(section, index)
 
   "  {index + 1}. {describe(section.chair(index))}\n"

@@ -1,4 +1,6 @@
 // The command: it reads the convention and the input, converts, and prints the result.
+must only panic explicitly
+
 part round_trip
 
 import cli

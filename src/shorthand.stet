@@ -226,8 +226,9 @@ fn read_chair(section: Str, place: Int, text: Str) -> WrittenChair {
   WrittenChair { number, words }
 }
 
-// Writes one line. The entries have to be in the convention's order.
+// Writes one line.
 pub fn write_entries(convention: Convention, entries: [Entry]) -> Text {
+  proved require are_writable(convention, entries)
   claim result == text_of(convention, entries)
 
   var line = ""
@@ -248,6 +249,7 @@ pub fn write_entries(convention: Convention, entries: [Entry]) -> Text {
 }
 
 fn write_chair(chair: WrittenChair) -> Text {
+  require chair.words.size > 0
   claim result == chair_text(chair)
 
   var words = copy chair.words
