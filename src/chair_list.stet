@@ -11,7 +11,7 @@ part proofs/list_lines, proofs/whole_list, proofs/list_text
 import ./convention { Convention, is_name, without_comment }
 import ./proofs/joining
 import ./seating {
-  Chair, Entry, Section, WrittenChair, count_players, describes, is_orchestra, is_sound,
+  Chair, Entry, Refusal, Section, WrittenChair, count_players, describes, is_orchestra, is_sound,
   parse_headcount, refusal,
 }
 
@@ -253,6 +253,19 @@ fn Reading.add_line(edit self, rules: Convention, line_number: Int, line: Str) {
     if succeeds and states_total(line, digits) { @total?.digits == digits }
   }
 
+  // A refusal names the section that the line is under, or the one that it tries to begin.
+  claim if fails Refusal(refused) {
+    refused.section == old @current
+      or (line.cut(':') is (name, some(_)) and name.size > 0 and refused.section == name.trim())
+  }
+
+  // A heading is refused if its section is unknown, or has had one already.
+  claim every section: Section {
+    if succeeds and splits_as_heading(line, section) {
+      rules.has_section(section.name) and not (old @sections).has(section.name)
+    }
+  }
+
   // Each kind of line that's written is accepted in its place, and adds just what it says.
   spec is_open = old @total is none
   claim if line.is_empty() { succeeds and identical(self, old self) }
@@ -286,7 +299,7 @@ fn Reading.add_line(edit self, rules: Convention, line_number: Int, line: Str) {
 
   if read_total(line) is some(digits) {
     @total = Total { line_number, digits }
-  } else if not line[0].is_digit() and line.cut(':') is (name, some(count)) {
+  } else if line[0] is not '0'..='9' | ':' and line.cut(':') is (name, some(count)) {
     @add_heading(rules, name.trim(), count.trim())
   } else {
     section = @current

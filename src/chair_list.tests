@@ -56,6 +56,7 @@ test "a line that isn't a chair is never skipped" {
     "flute",
     "1 flute",
     "1.",
+    ": 2 players",
     "1-2. flute",
     "1. flute, pic",
     "1. flute, doubling",

@@ -5,7 +5,7 @@ part of chair_list
 spec fn splits_as_heading(line: [u8], section: Section) -> Bool {
   (name, rest) = line.cut(':')
   line.has(':')
-    and line[0] is not '0'..='9'
+    and line[0] is not '0'..='9' | ':'
     and name.trim() == section.name
     and rest is some(count)
     and count.trim() == players_text(section.headcount)
