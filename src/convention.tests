@@ -46,6 +46,13 @@ test "a convention needs sections, each listed once, and no other kind of line" 
   expect parse("pic piccolo") fails BadConvention { line_number: 1, mistake: :unreadable_line }
 }
 
+test "a line or a name that can't be read is told what's expected" {
+  expect mistake_in("pic piccolo")
+    == (1, "expected a line such as \"sections: flute, oboe\" or \"pic = piccolo\"")
+  expect mistake_in("\npicc. = piccolo")
+    == (2, "\"picc.\" can't be a name, which starts with a letter and has none of []./,:=#")
+}
+
 const standard_file: [u8] = embed "../conventions/standard.txt"
 
 test "the convention that comes with the program can be read" {

@@ -114,6 +114,8 @@ fn report_refusals(refusals: [Refusal]) -> u8 {
 
 fn main() -> u8 {
   claim if run failed _ { result != 0 }
+  claim after run(_) failed Refusals(refusals) { report_refusals(refusals: refusals.all) called }
+  claim after run(_) failed Refusal(refused) { report_refusals(refusals: [refused]) called }
 
   options = cli.read<Options>("chairs", reject_repeats: true) catch e { return cli.report(e) }
   run(options) catch failure {
