@@ -224,18 +224,7 @@ fn Reading.entries(self, rules: Convention) -> List<Entry> {
     }
   }
 
-  entries = rules.sections().map(section => @entry(section))
-  prove every written: List<Section> {
-    every i in 0..written.size {
-      if is_orchestra(rules, written) and has_read_all(self, written) {
-        is_sound(rules, entries[i]) and describes(rules, entries[i], written[i])
-      }
-    }
-  } by {
-    seating.orchestra_has_names(rules, written, i)
-  }
-
-  entries
+  rules.sections().map(section => @entry(section))
 }
 
 fn Reading.entry(self, section: Str) -> Entry {

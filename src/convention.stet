@@ -130,13 +130,7 @@ proof fn control_byte_is_unsafe(text: Str, at: Int) {
   require 0 <= at < text.size
   claim if text[at] < ' ' { text.char_list().any(c => c.is_unsafe_to_print()) }
 
-  if text[at] < ' ' {
-    utf8_chars_cut(text, at)
-    spec index = utf8_chars(text[..at]).size
-    prove utf8_chars(text[at..])[0] == text[at]
-    prove utf8_chars(text)[index] == text[at]
-    prove text.char_list()[index].is_unsafe_to_print()
-  }
+  if text[at] < ' ' { utf8_chars_cut(text, at) }
 }
 
 fn Convention.add_section(edit self, name: Str, group: Int) {

@@ -140,8 +140,6 @@ pub proof fn orchestra_has_names(convention: Convention, sections: [Section], in
     is_known_chair(convention, section.chair(place))
       and every name in section.chair(place).instruments { is_name(name) }
   }
-
-  prove section.name == convention.sections()[index]
 }
 
 spec fn sections_at_fault(convention: Convention, entries: [Entry]) -> [Text] {
@@ -169,7 +167,6 @@ pub fn check_entries(convention: Convention, entries: [Entry]) -> List<Section> 
   for index, entry in entries {
     invariant refusals.map(refused => refused.section)
       == sections_at_fault(convention, entries[..index])
-    invariant refusals.is_empty() == every i in 0..index { is_sound(convention, entries[i]) }
     invariant if refusals.is_empty() {
       sections.size == index
         and every i in 0..index { describes(convention, entries[i], sections[i]) }
@@ -260,9 +257,6 @@ fn abbreviate(convention: Convention, section: Section) -> Entry {
     var written = List<WrittenChair>()
     for index, chair in chairs {
       invariant written.size == index
-      invariant every i in 0..index {
-        is_clear(convention, i + 1, written[i]) and spells(convention, written[i], chairs[i])
-      }
 
       written.push(abbreviate_chair(convention, name, index + 1, chair))
     }

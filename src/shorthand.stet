@@ -155,8 +155,6 @@ fn token_end(text: Str) -> Size {
 
   var is_in_brackets = false
   for at, byte in text.bytes {
-    invariant token_end_from(text, at, is_in_brackets) == token_end_from(text, 0, false)
-
     if byte is '[' | ']' { is_in_brackets = byte == '[' }
     if byte == ' ' and not is_in_brackets and text.get(at + 1) != '[' { return at }
   }

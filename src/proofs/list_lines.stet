@@ -14,10 +14,6 @@ spec fn splits_as_heading(line: [u8], section: Section) -> Bool {
 proof fn heading_splits(section: Section) {
   require is_name(section.name)
   claim splits_as_heading(heading_line(section), section)
-
-  number_reads_back(section.headcount, 0)
-  cut_join(section.name, ':', " " + players_text(section.headcount))
-  space_is_trimmed(players_text(section.headcount))
 }
 
 proof fn space_is_trimmed(text: [u8]) {

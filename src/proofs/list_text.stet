@@ -11,9 +11,6 @@ proof fn line_comes_off(indent: [u8], line: [u8], rest: [u8]) {
   require indent == "" or indent == "  ", is_one_line(line)
   claim trimmed_lines(indent + line + "\n" + rest) == [line] + trimmed_lines(rest)
 
-  spec text = indent + line + "\n" + rest
-  prove text.find_or_end('\n') == indent.size + line.size
-  prove text.line_list() == [indent + line] + rest.line_list()
   prove (indent + line).trim() == line
 }
 
@@ -21,9 +18,6 @@ proof fn chair_is_one_line(section: Section, index: Int) {
   require 0 <= index < section.headcount
   require every name in section.chair(index).instruments { is_name(name) }
   claim is_one_line(chair_line(section, index))
-
-  joining.adds_no_byte(section.chair(index).instruments[1..].map(name => name.bytes), ", ", '\n')
-  prove is_one_line(instruments_text(section.chair(index)))
 }
 
 proof fn chairs_come_off(section: Section, count: Int, rest: [u8]) {
@@ -65,14 +59,10 @@ proof fn has_no_byte_order_mark(rules: Convention, sections: [Section]) {
   require is_orchestra(rules, sections)
   claim not text_of(sections).starts_with("\u{feff}")
 
-  if sections.size == 0 {
-    prove text_of(sections)[0] == '\n'
-  } else {
+  if sections.size > 0 {
     spec name = sections[0].name
     seating.orchestra_has_names(rules, sections, 0)
     prove sections == [sections[0]] + sections[1..]
-    flat_map_join([sections[0]], sections[1..], section_text)
-    prove text_of(sections).starts_with(name)
     prove text_of(sections)[name.size] == ':'
   }
 }

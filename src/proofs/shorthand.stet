@@ -13,8 +13,6 @@ proof fn chair_splits_into_words(section: Str, chair: WrittenChair) {
   if chair.number is some(number) { number_reads_back(number, 0) }
   joining.is_undone_by_split(chair_words(chair), '/')
   joining.adds_no_byte(chair_words(chair), "/", '.')
-  joining.adds_no_byte(chair_words(chair), "/", '[')
-  joining.adds_no_byte(chair_words(chair), "/", ']')
 }
 
 // Cutting the token at its brackets and dots gives the entry's headcount and chairs.
@@ -35,7 +33,6 @@ proof fn entry_splits_into_chairs(entry: Entry) {
   claim splits_into(entry_text(entry), entry)
   claim is_token(entry_text(entry)) and entry_text(entry)[0] is '0'..='9'
 
-  number_reads_back(entry.headcount, 0)
   if entry.chairs is some(chairs) {
     spec texts = chairs.map(chair_text)
     prove every i in 0..texts.size {
@@ -44,7 +41,6 @@ proof fn entry_splits_into_chairs(entry: Entry) {
       chair_splits_into_words(entry.section, chairs[i])
     }
 
-    joining.is_undone_by_split(texts, '.')
     joining.adds_no_byte(texts, ".", '[')
     joining.adds_no_byte(texts, ".", ']')
     cut_join(signed_decimal(entry.headcount), '[', texts.join(".") + "]")
@@ -93,7 +89,6 @@ proof fn line_splits_into_tokens(tokens: [[u8]]) {
 
   if tokens.size == 1 { token_ends_whole(tokens[0], "", 0) }
   if tokens.size > 1 {
-    joining.starts_with_first(tokens, " ")
     line_splits_into_tokens(tokens[1..])
     token_ends_whole(tokens[0], " " + tokens[1..].join(" "), 0)
   }
@@ -141,5 +136,4 @@ proof fn next_tokens(convention: Convention, entries: [Entry], index: Int, token
   claim has_entry_at(convention, entries, index, tokens)
 
   earlier_tokens_stay(convention, entries, index + 1, entries.size)
-  entry_splits_into_chairs(entries[index])
 }

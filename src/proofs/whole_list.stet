@@ -145,10 +145,7 @@ proof fn reading_goes_on(
   require has_read(before, sections, at), adds_expected(before, after, sections, at)
   claim has_read(after, sections, at + 1)
 
-  spec begun = before.sections.size
   prove every i in 0..sections.size { sections[i].name == rules.sections()[i] }
-  if begun > 0 { section_is_in_place(sections, begun - 1) }
-  if begun < sections.size { section_is_in_place(sections, begun) }
 }
 
 spec fn has_read_all(reading: Reading, sections: [Section]) -> Bool {
@@ -162,6 +159,5 @@ proof fn reading_ends(reading: Reading, sections: [Section]) {
   claim has_read_all(reading, sections)
 
   spec begun = reading.sections.size
-  if begun > 0 { section_is_in_place(sections, begun - 1) }
   if begun < sections.size { section_is_in_place(sections, begun) }
 }
