@@ -24,6 +24,7 @@
   like have to be cut off, unless the convention gives them sections.
 - A list's wrong total, and a line before its first heading or after its total, belong to no section,
   so they're refused by their line number.
+- A headcount or a chair's number may have leading zeros, but a list's total may not.
 - Any instrument in the convention can be played in any section. Its player counts only in that one.
 - An instrument is known only if it's a section or has an abbreviation. For one with no short form,
   write `ocarina = ocarina`.

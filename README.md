@@ -70,16 +70,40 @@ is optional, but is checked if it's there. A `#` starts a comment, such as the n
 
 ## How sure it is
 Both commands read their text into entries, and put those through the same check. This is **proved**,
-for every entry and convention:
-- An entry is accepted exactly when any chairs that it lists match its headcount, and each has the
-  right number (if it has one), at least one instrument, and no unknown or repeated instrument. One
-  bad entry refuses them all, and each bad entry's refusal has its section's name.
-- An accepted section has one chair for each player, holding just the instruments that were written
-  for it. The total is the sum of the headcounts, so doublings never add to it.
-- Abbreviating an accepted section gives an entry that's accepted too, with the same players and the
-  same instruments on each chair.
-- An instrument's abbreviation reads back as that instrument.
+for every convention and every run that finishes.
 
-The text itself is **only tested**: reading a convention, shorthand or a list, matching entries to
-sections, and printing the results and the refusals. So the round trip from text to text is tested,
-against a separate model on generated orchestras, on damaged input, and at 600,000 players.
+The check:
+- An entry is accepted exactly when any chairs that it lists match its headcount, and each has the
+  right number (if it has one), at least one instrument, and no unknown or repeated instrument.
+- One bad entry refuses them all. The check names every section at fault, in order, and no other.
+- An accepted section has one chair for each player, holding just the instruments of its entry. The
+  total is the sum of the headcounts, so doublings never add to it.
+
+Reading and printing:
+- Accepted shorthand, or an accepted list, gives each section of the convention once, in its order.
+- If an accepted list states a total, that's the sum of its headcounts.
+- Each command prints exactly the standard spelling of the sections that it read. If it refuses, it
+  prints none of the conversion, and doesn't exit with 0.
+- No name in a convention starts with a digit, or has a mark that shorthand or a list is split at,
+  apart from a space.
+- No index or sum in this program's own code can crash it.
+
+The round trip, from text to text (src/round_trip.stet):
+- Any list that `expand` prints is accepted by `collapse`, and any shorthand that `collapse` prints is
+  accepted by `expand`. Each reads back with the same players, and the same instruments on each chair.
+- **That proof supposes one thing.** The readers first even out spaces and accents, and drop a list's
+  comments. It supposes that this takes only the indents and the line ending off the printed text.
+
+These are **only tested**:
+- What the round trip supposes. It's tried on generated conventions, and with every assigned Unicode
+  character in a name, apart from those for private use.
+- That a convention file is read as it was meant: its order, its groups and its abbreviations, and that
+  a word with two meanings is refused.
+- That text in any spelling but the printed one is read as it was meant, or else refused. That covers
+  extra spaces, a list in another order, a missing or extra entry, and marks such as `*3`.
+- That the right section is blamed for text that can't be read, and that each refusal gets from the
+  check to standard error, in the right words.
+- The command line, reading files, and the exact exit codes.
+
+The tests compare both commands with a separate model, on generated conventions and orchestras, with
+right and wrong headcounts. They also try damaged input, 600,000 players and 50,000 sections.

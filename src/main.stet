@@ -55,6 +55,7 @@ fn collapse(rules: Convention, text: Str) {
   print("{shorthand.write_entries(rules, entries)}\n")
 }
 
+// It goes a section at a time, since a proof can't follow nested loops inside one `with_stdout`.
 fn print_list(sections: [Section]) {
   claim if succeeds { io.printed() == chair_list.text_of(sections) }
 
