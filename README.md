@@ -82,7 +82,7 @@ The check:
 Reading and printing:
 - Accepted shorthand, or an accepted list, gives each section of the convention once, in its order.
 - If an accepted list states a total, that's the sum of its headcounts.
-- Each command prints exactly the standard spelling of the sections that it read. If it refuses, it
+- Each command prints just the sections that it read, in the layout above. If it refuses, it
   prints none of the conversion, and doesn't exit with 0.
 - No name in a convention starts with a digit, or has a mark that shorthand or a list is split at,
   apart from a space.
@@ -103,6 +103,7 @@ These are **only tested**:
   extra spaces, a list in another order, a missing or extra entry, and marks such as `*3`.
 - That the right section is blamed for text that can't be read, and that each refusal gets from the
   check to standard error, in the right words.
+- That `collapse` chooses the standard spelling, such as `2` for `2[1.2]`.
 - The command line, reading files, and the exact exit codes.
 
 The tests compare both commands with a separate model, on generated conventions and orchestras, with
