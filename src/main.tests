@@ -227,3 +227,18 @@ test "no text makes a reader panic" (position: u16, junk: Text) {
   _ = shorthand.read(small(), junk) catch _ {}
   _ = convention.parse(junk) catch _ {}
 }
+
+test "a horn in F# is never taken for a horn in F" with scenarios {
+  natural = "sections: horn\nhnF = horn in F\nWtb = Wagner tuba\n"
+  with_tool(() => {
+    write_file("natural", natural)
+    write_file("sharp", "{natural}hnFs = horn in F#\n")
+    expect run_command("expand -c sharp '2[hnF.hnFs]'") == failure(2, [
+      "sharp, line 4: \"horn in F#\" can't be a name, which starts with a letter and has none of []./,:=#",
+    ])
+
+    list = "horn: 1 player\n1. horn in F#, doubling Wagner tuba\n"
+    expect run_command("collapse -c natural", input: list)
+      == failure(1, ["horn: chair 1 has \"horn in F#\", which isn't in the convention"])
+  })
+}
