@@ -242,3 +242,32 @@ test "a horn in F# is never taken for a horn in F" with scenarios {
       == failure(1, ["horn: chair 1 has \"horn in F#\", which isn't in the convention"])
   })
 }
+
+// Every visible ASCII character, and some others that a librarian might type in a name.
+fn marks() -> List<Char> {
+  List.filled_by(94, i => Char(u8(33 + i))) + "♯♭＃’é笛\u{301}".char_list()
+}
+
+test "a convention keeps the whole of a name, whatever mark is in it, or else refuses it" {
+  name = "horn in F"
+  at = each(1..=name.size)
+  if name[at - 1] == ' ' { return }
+  for mark in marks() {
+    typed = "{name[..at]}{mark}{name[at..]}"
+    whole = convention.tidy(typed)
+    rules = convention.parse("sections: tuba\nhn = {typed}") catch _ { continue }
+    expect rules.instrument("hn") == whole
+  }
+}
+
+test "a mark that's attached to a chair's word is refused, and never hides the rest of the line" {
+  before = "flute: 0\noboe: 1\n1. "
+  chair = "English horn, doubling oboe, alto flute"
+  after = "\nhorn: 0\ntuba: 0\n"
+  expect chair_list.read(small(), before + chair + after)[1].chair(0).instruments.size == 3
+  at = each(1..=chair.size)
+  if chair[at - 1] == ' ' { return }
+  for mark in marks() {
+    expect chair_list.read(small(), "{before}{chair[..at]}{mark}{chair[at..]}{after}") fails _
+  }
+}
