@@ -44,7 +44,9 @@ You supply the section order and the abbreviations in a file, such as a copy of
 Each `sections:` line is a group, and a section is named after its own instrument. An instrument may
 have several abbreviations, of which the first is the one written, but a word can have only one
 meaning. Capitals count, so `Tb` and `tb` can differ. A name starts with a letter, and has none of
-`[ ] . / , : = #`.
+`[ ] . / , : = #`, so write a sharp as `F♯` or `F-sharp`.
+
+Here and in a chair list, a `#` at the start of a line, or after a space, starts a comment.
 
 ## The shorthand
 Write one entry for every section, in order, with spaces between. A dash, with a space on each side,
@@ -66,7 +68,8 @@ instrument by its abbreviation or its full name. Anything else is refused, inclu
 ## The chair list
 You can edit a list before you collapse it. Every section needs its heading, even with 0 players, and
 the heading has to agree with the numbered lines below it. Sections may come in any order. The total
-is optional, but is checked if it's there. A `#` starts a comment, such as the name of a player.
+is optional, but is checked if it's there. A comment, such as the name of a player, goes at the end
+of its line, after any doublings.
 
 ## How sure it is
 Both commands read their text into entries, and put those through the same check. This is **proved**,

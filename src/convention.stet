@@ -56,8 +56,12 @@ pub fn Convention.abbreviation(self, instrument: Str) -> Text {
 // Evens out what can't be seen on the page: runs of spaces, and how an accent was typed.
 pub fn tidy(text: Str) -> Text { unicode.nfc(unicode.words(text).join(" ")) }
 
-// Returns a line without its comment, which runs from a # to the end.
-pub fn without_comment(line: Str) -> Text { tidy(line.cut('#').0) }
+// Returns a tidy line without its comment, which runs from a # that starts a word to the end. A #
+// that's attached to a word may be a sharp, as in "horn in F#", so it stays.
+pub fn without_comment(line: Str) -> Text {
+  tidied = tidy(line)
+  if tidied.starts_with("#") { "" } else { tidied.cut_text(" #").0 }
+}
 
 // These characters have a job in the shorthand, the chair list or the convention file.
 const punctuation = "[]./,:=#"

@@ -25,6 +25,13 @@ test "spacing, line endings and the way an accent was typed make no difference" 
   expect convention.instrument("Eh") == "English horn"
 }
 
+test "a comment starts at a # that begins the line or follows any kind of space" {
+  comment = each("#", "#Ann", "# Ann", "## Ann # booked")
+  space = each(" ", "\t", "\u{a0}")
+  expect without_comment(each("", space) + comment) == ""
+  expect without_comment("horn in F#{space}{comment}") == "horn in F#"
+}
+
 test "a word can't have two meanings" {
   expect mistake_in("cor = horn\ncor = cornet") == (2, "\"cor\" would mean both horn and cornet")
   expect mistake_in("sections: horn\nhorn = cornet")
