@@ -271,3 +271,11 @@ test "a mark that's attached to a chair's word is refused, and never hides the r
     expect chair_list.read(small(), "{before}{chair[..at]}{mark}{chair[at..]}{after}") fails _
   }
 }
+
+test "a comment doesn't hide the chair on the next line, after a soft line break" with scenarios {
+  list = "oboe: 0\nhorn: 0\ntuba: 0\nflute: 1 player\n1. flute # Ann\u{2028}2. piccolo # Bo\n"
+  with_tool(() => {
+    expect run_command("collapse -c house", input: list)
+      == failure(1, ["flute: the headcount is 1, but 2 chairs are listed"])
+  })
+}
