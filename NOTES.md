@@ -31,5 +31,7 @@
 - Numbered parts, such as `pic2`, need a line of their own in the convention: `pic2 = piccolo 2`.
 - A dash may be `-`, `--`, an en dash or an em dash. It never stands for 0.
 - Runs of spaces, and how an accent was typed, make no difference to a name.
+- In a convention or a list, any of Unicode's line breaks ends a line and its comment. That includes a
+  lone carriage return, a form feed and an editor's soft line break.
 - Comments in a list aren't kept in the shorthand.
 - A headcount has no limit but the machine's count, 2^56.

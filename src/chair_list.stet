@@ -8,7 +8,7 @@
 //     2 players in all
 part proofs/list_lines, proofs/whole_list, proofs/list_text
 
-import ./convention { Convention, is_name, without_comment }
+import ./convention { Convention, is_name, tidy_lines }
 import ./proofs/joining
 import ./seating {
   Chair, Entry, Refusal, Section, WrittenChair, count_players, describes, is_orchestra, is_sound,
@@ -123,11 +123,10 @@ pub spec fn lines_of(sections: [Section]) -> [[u8]] {
 
 // The text is this orchestra's list, once each line is tidied and has lost any comment.
 pub spec fn lists(rules: Convention, text: Str, sections: [Section]) -> Bool {
+  lines = tidy_lines(text)
   is_orchestra(rules, sections)
-    and text.lines().size == lines_of(sections).size
-    and every i in 0..text.lines().size {
-      without_comment(text.lines()[i]) == lines_of(sections)[i]
-    }
+    and lines.size == lines_of(sections).size
+    and every i in 0..lines.size { lines[i] == lines_of(sections)[i] }
 }
 
 // Returns the checked sections in the convention's order, whatever their order in the list.
@@ -136,9 +135,9 @@ pub fn read(rules: Convention, text: Str) -> List<Section> {
 
   // If any line states a total, it's the sum of the headcounts.
   claim if succeeds {
-    every line in text.lines() {
+    every line in tidy_lines(text) {
       every digits: Text {
-        if states_total(without_comment(line), digits) { digits == "{count_players(result)}" }
+        if states_total(line, digits) { digits == "{count_players(result)}" }
       }
     }
   }
@@ -165,9 +164,9 @@ pub fn read(rules: Convention, text: Str) -> List<Section> {
 
 fn read_lines(rules: Convention, text: Str) -> Reading {
   claim if succeeds {
-    every line in text.lines() {
+    every line in tidy_lines(text) {
       every digits: Text {
-        if states_total(without_comment(line), digits) { result.total?.digits == digits }
+        if states_total(line, digits) { result.total?.digits == digits }
       }
     }
   }
@@ -177,11 +176,11 @@ fn read_lines(rules: Convention, text: Str) -> Reading {
   }
 
   var reading = Reading {}
-  lines = text.lines()
+  lines = tidy_lines(text)
   for index, line in lines {
     invariant every i in 0..index {
       every digits: Text {
-        if states_total(without_comment(lines[i]), digits) { reading.total?.digits == digits }
+        if states_total(lines[i], digits) { reading.total?.digits == digits }
       }
     }
 
@@ -189,15 +188,14 @@ fn read_lines(rules: Convention, text: Str) -> Reading {
       if lists(rules, text, written) { has_read(reading, written, index) }
     }
 
-    content = without_comment(line)
     spec before = reading
     prove every written: List<Section> {
-      if lists(rules, text, written) { is_expected(rules, before, written, index, content) }
+      if lists(rules, text, written) { is_expected(rules, before, written, index, line) }
     } by {
       next_line_is_expected(rules, before, written, index)
     }
 
-    reading.add_line(rules, index + 1, content)
+    reading.add_line(rules, index + 1, line)
     prove every written: List<Section> {
       if lists(rules, text, written) { has_read(reading, written, index + 1) }
     } by {

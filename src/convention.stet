@@ -56,9 +56,19 @@ pub fn Convention.abbreviation(self, instrument: Str) -> Text {
 // Evens out what can't be seen on the page: runs of spaces, and how an accent was typed.
 pub fn tidy(text: Str) -> Text { unicode.nfc(unicode.words(text).join(" ")) }
 
+// What Unicode counts as the end of a line, besides LF. CR LF has to come before CR.
+const line_ends: List<Text> = ["\r\n", "\r", "\u{b}", "\u{c}", "\u{85}", "\u{2028}", "\u{2029}"]
+
+// Returns each line of a convention or a list, tidied and without its comment.
+pub fn tidy_lines(text: Str) -> List<Text> {
+  var evened: Text = text
+  for end in line_ends { evened = evened.replace(end, "\n") }
+  evened.lines().map(without_comment)
+}
+
 // Returns a tidy line without its comment, which runs from a # that starts a word to the end. A #
 // that's attached to a word may be a sharp, as in "horn in F#", so it stays.
-pub fn without_comment(line: Str) -> Text {
+fn without_comment(line: Str) -> Text {
   tidied = tidy(line)
   if tidied.starts_with("#") { "" } else { tidied.cut_text(" #").0 }
 }
@@ -90,8 +100,8 @@ pub fn parse(text: Str) -> Convention {
   claim if succeeds { result.sections().size > 0 }
 
   var convention = Convention {}
-  for index, line in text.lines() {
-    convention.add_line(without_comment(line), index) catch mistake {
+  for index, line in tidy_lines(text) {
+    convention.add_line(line, index) catch mistake {
       fail BadConvention { line_number: index + 1, mistake }
     }
   }

@@ -77,7 +77,7 @@ test "a name with any character stays tidy beside each mark that's printed" {
     for typed in ["{char}", "a{char}", "a {char}"] {
       name = parse_name(tidy(typed)) catch _ { continue }
       line = "{name}: 1. {name}, doubling {name} 3[{name}/{name}.{name}] {name}"
-      expect without_comment(line) == line
+      expect tidy_lines(line) == [line]
       name_count += 1
     }
   }

@@ -159,7 +159,8 @@ test "under any convention, what's printed is already tidy" (plans: Plans) {
   case = case_of(plans, with_miscounts: false)
   rules = convention.parse(case.convention)
   sections = shorthand.read(rules, case.texts.typed)
-  for line in list_of(sections).lines() { expect convention.without_comment(line) == line.trim() }
+  list = list_of(sections)
+  expect convention.tidy_lines(list) == list.lines().map(line => copy line.trim())
   collapsed = shorthand.write_entries(rules, seating.abbreviate_all(rules, sections))
   expect convention.tidy("{collapsed}\n") == collapsed
 }
