@@ -30,7 +30,8 @@ Build it with `stet build -o tmp/chairs`, and then:
     chairs: flute: the headcount is 4, but 3 chairs are listed
 
 Both commands read standard input if they're given no shorthand or list. The exit code is 1 for a
-refusal, 2 for a bad command line, convention or file, and 3 if the output couldn't be written.
+refusal, 2 for a bad command line, convention or file, and 3 if the output couldn't be written. A pipe
+that's closed early, as by `| head`, gives 141.
 
 ## The convention
 You supply the section order and the abbreviations in a file, such as a copy of
@@ -85,8 +86,8 @@ The check:
 Reading and printing:
 - Accepted shorthand, or an accepted list, gives each section of the convention once, in its order.
 - If an accepted list states a total, that's the sum of its headcounts.
-- Each command prints just the sections that it read, in the layout above. If it refuses, it
-  prints none of the conversion, and doesn't exit with 0.
+- A conversion prints just the sections that were read, in the layout above. If it's refused, none
+  of it is printed, and the exit code isn't 0.
 - No name in a convention starts with a digit, or has a mark that shorthand or a list is split at,
   apart from a space.
 - No index or sum in this program's own code can crash it.
@@ -94,20 +95,25 @@ Reading and printing:
 The round trip, from text to text (src/round_trip.stet):
 - Any list that `expand` prints is accepted by `collapse`, and any shorthand that `collapse` prints is
   accepted by `expand`. Each reads back with the same players, and the same instruments on each chair.
-- **That proof supposes one thing.** The readers first even out spaces and accents, and drop a list's
-  comments. It supposes that this takes only the indents and the line ending off the printed text.
+- **That proof supposes one thing.** The readers first even out spaces, accents and line breaks, and
+  drop a list's comments. It supposes that this takes only the indents and the line endings off the
+  printed text.
 
 These are **only tested**:
 - What the round trip supposes. It's tried on generated conventions, and with every assigned Unicode
   character in a name, apart from those for private use.
+- That a list is refused if a heading disagrees with the lines below it, or a chair's line is wrong.
+  The check is proved, but not that a faulty list reaches it just as it was written.
 - That a convention file is read as it was meant: its order, its groups and its abbreviations, and that
   a word with two meanings is refused.
 - That text in any spelling but the printed one is read as it was meant, or else refused. That covers
-  extra spaces, a list in another order, a missing or extra entry, and marks such as `*3`.
+  extra spaces, comments, line endings, a list in another order, a missing or extra entry, and marks
+  such as `*3`.
 - That the right section is blamed for text that can't be read, and that each refusal gets from the
   check to standard error, in the right words.
 - That `collapse` chooses the standard spelling, such as `2` for `2[1.2]`.
-- The command line, reading files, and the exact exit codes.
+- The command line, that each command runs the right conversion, reading files, and the exact exit
+  codes.
 
 The tests compare both commands with a separate model, on generated conventions and orchestras, with
 right and wrong headcounts. They also try damaged input, 600,000 players and 50,000 sections.
