@@ -7,6 +7,14 @@
   chair's number has to be its place in the brackets.
 - Does a chair list have to come back as the very same text? Today it keeps every player and
   doubling, but in one standard spelling, so `2[1.2]` comes back as `2`.
+- Should a list need its total? It's optional today, so a file that's cut off in its last chair, as
+  in `1. tuba` for `1. tuba, doubling euphonium`, loses that doubling with no warning. Requiring the
+  total would catch that, but every list that's typed by hand would need one.
+- Should a comment that holds `, doubling` be refused? Today `3. flute #3, doubling piccolo` and
+  `3. flute # Ann, doubling piccolo` are plain flutes, since a comment runs to the end of its line.
+  Refusing them would also refuse a remark such as `# Ann, doubling fee agreed`.
+- Should a name be allowed an invisible character, such as a zero-width space? It is today, so two
+  words that look the same can have different meanings. Some scripts need such characters.
 
 ## Rules that must always hold
 1. A player who doubles is counted once, however many instruments they pick up.
@@ -17,11 +25,15 @@
 5. Going to a chair list and back keeps every player, and leaves each doubling on the same chair.
 
 ## Other rules that a user would notice
-- Reading stops at the first entry or line that can't be read. If all can be read, every section that
-  fails its check is reported, each with its first fault.
+- Reading stops at the first entry or line that can't be read. It also stops at the first section
+  that a list leaves out. Otherwise every section that fails its check is reported, each with its first
+  fault.
+- A list's line that can't be read is blamed on the section above it, and quoted with its number. That
+  includes a heading with no colon, and a misspelled total.
 - With too few entries, the section named is the first one left without an entry, which may not be
   the one that was forgotten. With too many, it's the last section. So strings, percussion and the
-  like have to be cut off, unless the convention gives them sections.
+  like have to be cut off, unless the convention gives them sections. But if the slip puts a dash where
+  an entry belongs, that entry's section is named: a fifth wind entry is blamed on the trumpets.
 - A list's wrong total, and a line before its first heading or after its total, belong to no section,
   so they're refused by their line number.
 - A headcount or a chair's number may have leading zeros, but a list's total may not.
