@@ -334,3 +334,73 @@ test "a line has the same number, however the lines before it end" with scenario
       == failure(1, ["line 12: the total is 9, but the sections have 6 players"])
   })
 }
+
+const hiring_convention = """
+  sections: flute, oboe
+  sections: horn
+  pic = piccolo
+  afl = alto flute
+  Eh = English horn
+  """
+
+const hiring_list = """
+  flute: 3 players
+    1. flute
+    2. flute
+    3. flute, doubling piccolo
+  oboe: 2 players
+    1. oboe
+    2. oboe
+  horn: 1 player
+    1. horn
+
+  6 players in all
+
+  """
+
+// Returns the text with other lines in the place of those that have these numbers.
+fn edited(text: Str, edits: [(Int, Str)]) -> Text {
+  var lines = text.lines().map(line => "{line}\n")
+  for (line_number, line) in edits { lines[line_number - 1] = "{line}\n" }
+  lines.join("")
+}
+
+fn collapse_hiring(list: Str) -> CommandResult {
+  write_file("hiring", hiring_convention)
+  run_command("collapse -c hiring", input: list)
+}
+
+fn early_comment_reason(line_number: Int) -> Text {
+  "line {line_number} may have a doubling in its comment, but a comment goes after all the doublings"
+}
+
+test "a comment that may hold a doubling is refused" with scenarios {
+  (section, line_number, line) = each(
+    ("flute", 4, "  3. flute # Ann, doubling piccolo"),
+    ("flute", 4, "  3. flute, doubling piccolo # hired, alto flute"),
+    ("oboe", 7, "  2. oboe #2, Lee,doubling   Eh # paid"),
+  )
+  with_tool(() => {
+    expect collapse_hiring(edited(hiring_list, [(line_number, line)]))
+      == failure(1, ["{section}: {early_comment_reason(line_number)}"])
+  })
+}
+
+test "any other comment is a remark" with scenarios {
+  on_chairs = edited(hiring_list, [
+    (2, "  1. flute # Lee, Ann"),
+    (3, "  2. flute # piccolo"),
+    (4, "  3. flute, doubling piccolo # Ann, doubling fee agreed"),
+    (6, "  1. oboe # Ann doubling piccolo"),
+    (7, "  2. oboe # Lee, English horn not needed"),
+  ])
+  elsewhere = edited(hiring_list, [
+    (1, "flute: 3 players # one, doubling piccolo"),
+    (4, "  3. flute, doubling piccolo\n  # 4. flute, doubling alto flute"),
+    (11, "6 players in all # to hire, piccolo"),
+  ])
+  list = each(on_chairs, elsewhere)
+  with_tool(() => {
+    expect collapse_hiring(list) == CommandResult { stdout: "3[1.2.3/pic] 2 - 1\n" }
+  })
+}
