@@ -113,7 +113,7 @@ pub type Plans = List<Plan> where 1 <= it.size <= 10
 pub data Case { convention: Text = "", texts: Texts = Texts {}, refusals: List<Text> = [] }
 
 // Lengthens any word that's already taken, since a word can have only one meaning.
-fn instruments_of(plans: [Plan]) -> List<Instrument> {
+pub fn instruments_of(plans: [Plan]) -> List<Instrument> {
   var taken = Set<Text>(), instruments = List<Instrument>()
   for plan in plans {
     var words = List<Word>()
@@ -172,4 +172,29 @@ pub fn case_of(plans: Plans, with_miscounts: Bool) -> Case {
   case.texts.listed.add("\n{total.with_noun("player")} in all\n")
   case.texts.collapsed.add("\n")
   case
+}
+
+// What a comment might have around an instrument's word, after a comma, and whether that could be
+// a doubling. No generated name has "Ann", "fee" or a capital D, so the remarks are never names.
+pub table Phrase | before: Str          | after: Str | could_double: Bool {
+  bare           | " "                  | ""         | true
+  unspaced       | ""                   | ""         | true
+  doubling       | " doubling "         | ""         | true
+  spaced         | "\tdoubling \u{a0} " | "\u{2003}" | true
+  before_note    | " doubling "         | " # paid"  | true
+  before_sharp   | " "                  | "#paid"    | true
+  in_note        | " # "                | ""         | false
+  after_name     | " Ann doubling "     | ""         | false
+  before_word    | " "                  | " fee"     | false
+  doubling_fee   | " doubling "         | " fee"     | false
+  capital        | " Doubling "         | ""         | false
+  full_stop      | " "                  | "."        | false
+}
+
+// A comma in a comment, and what follows it. The numbers choose as a Player's do.
+pub data Piece { phrase: Phrase, choice: u8, spelling: u8 }
+
+pub fn Piece.text(self, known: [Instrument]) -> Text {
+  words = known[Int(@choice) % known.size].words
+  ",{@phrase.before}{words[Int(@spelling) % words.size].typed}{@phrase.after}"
 }
