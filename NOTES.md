@@ -10,9 +10,6 @@
 - Should a list need its total? It's optional today, so a file that's cut off in its last chair, as
   in `1. tuba` for `1. tuba, doubling euphonium`, loses that doubling with no warning. Requiring the
   total would catch that, but every list that's typed by hand would need one.
-- Should a comment that holds `, doubling` be refused? Today `3. flute #3, doubling piccolo` and
-  `3. flute # Ann, doubling piccolo` are plain flutes, since a comment runs to the end of its line.
-  Refusing them would also refuse a remark such as `# Ann, doubling fee agreed`.
 - Should a name be allowed an invisible character, such as a zero-width space? It is today, so two
   words that look the same can have different meanings. Some scripts need such characters.
 
@@ -23,13 +20,17 @@
    entry, and an abbreviation with two meanings are all refused.
 4. A refusal names the section at fault, and no part of a conversion is printed.
 5. Going to a chair list and back keeps every player, and leaves each doubling on the same chair.
+6. A comment that's put in just before any comma of a printed chair's line never costs that chair a
+   doubling: the list is refused.
+7. A comment with no comma, at the end of any line, never changes what's converted.
 
 ## Other rules that a user would notice
 - Reading stops at the first entry or line that can't be read. It also stops at the first section
   that a list leaves out. Otherwise every section that fails its check is reported, each with its first
   fault.
 - A list's line that can't be read is blamed on the section above it, and quoted with its number. That
-  includes a heading with no colon, and a misspelled total.
+  includes a heading with no colon, and a misspelled total. A comment that may hold a doubling is only
+  reported, by its line's number, if the rest of that line can be read.
 - With too few entries, the section named is the first one left without an entry, which may not be
   the one that was forgotten. With too many, it's the last section. So strings, percussion and the
   like have to be cut off, unless the convention gives them sections. But if the slip puts a dash where

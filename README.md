@@ -69,8 +69,18 @@ instrument by its abbreviation or its full name. Anything else is refused, inclu
 ## The chair list
 You can edit a list before you collapse it. Every section needs its heading, even with 0 players, and
 the heading has to agree with the numbered lines below it. Sections may come in any order. The total
-is optional, but is checked if it's there. A comment, such as the name of a player, goes at the end
-of its line, after any doublings.
+is optional, but is checked if it's there.
+
+A comment, such as the name of a player, goes at the end of its line, after all the doublings. A line
+such as `3. flute # Ann, doubling piccolo` could hold a remark or a doubling, so the list is refused.
+The rule takes the text after each comma in a chair's comment, up to the next comma, the next `#` or
+the end of the line. It refuses the list if any such piece is, as a whole, the name or abbreviation of
+an instrument in the convention, with or without `doubling` before it.
+
+Every other comment is a remark, such as `# Lee, Ann` or `# Ann, doubling fee agreed`. So a doubling in
+a comment still goes unnoticed if it's misspelled, or has no comma before it, as in `# piccolo` and
+`# Ann doubling piccolo`. A comment on a heading, on the total, on a line of its own or in a convention
+is always a remark.
 
 ## How sure it is
 Both commands read their text into entries, and put those through the same check. This is **proved**,
@@ -86,7 +96,9 @@ The check:
 Reading and printing:
 - Accepted shorthand, or an accepted list, gives each section of the convention once, in its order.
 - If an accepted list states a total, that's the sum of its headcounts.
-- A conversion prints just the sections that were read, in the layout above. If it's refused, none
+- No list is accepted if the rule for comments objects to one on a chair's line. That rule objects to
+  every comment that ends as a printed doubling does, and to none that has no comma.
+ the sections that were read, in the layout above. If it's refused, none
   of it is printed, and the exit code isn't 0.
 - No name in a convention starts with a digit, or has a mark that shorthand or a list is split at,
   apart from a space.
@@ -109,7 +121,9 @@ These are **only tested**:
 - That text in any spelling but the printed one is read as it was meant, or else refused. That covers
   extra spaces, comments, line endings, a list in another order, a missing or extra entry, and marks
   such as `*3`.
-- That the right section is blamed for text that can't be read, and that each refusal gets from the
+- That a line is parted from its comment in the right place, and the rest of the rule for comments:
+  a piece in the middle or in another spelling, and a remark that has a comma.
+ for text that can't be read, and that each refusal gets from the
   check to standard error, in the right words.
 - That `collapse` chooses the standard spelling, such as `2` for `2[1.2]`.
 - The command line, that each command runs the right conversion, reading files, and the exact exit

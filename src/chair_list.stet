@@ -6,9 +6,9 @@
 //     tuba: 0 players
 //
 //     2 players in all
-part proofs/list_lines, proofs/whole_list, proofs/list_text
+part proofs/list_lines, proofs/whole_list, proofs/list_text, proofs/comments
 
-import ./convention { Convention, is_name, tidy_lines }
+import ./convention { Convention, Line, is_name, tidy_lines }
 import ./proofs/joining
 import ./seating {
   Chair, Entry, Refusal, Section, WrittenChair, count_players, describes, is_orchestra, is_sound,
@@ -121,23 +121,35 @@ pub spec fn lines_of(sections: [Section]) -> [[u8]] {
   sections.flat_map(section_lines) + ["", total_line(sections)]
 }
 
-// The text is this orchestra's list, once each line is tidied and has lost any comment.
+// Of the lines that can be read, only a chair's has a dot.
+spec fn has_early_comment(rules: Convention, line: Line) -> Bool {
+  line.text.has('.') and may_hold_doubling(rules, line.comment)
+}
+
+// The text is this orchestra's list, once each line is tidied, and its comments are only remarks.
 pub spec fn lists(rules: Convention, text: Str, sections: [Section]) -> Bool {
   lines = tidy_lines(text)
   is_orchestra(rules, sections)
     and lines.size == lines_of(sections).size
-    and every i in 0..lines.size { lines[i] == lines_of(sections)[i] }
+    and every i in 0..lines.size {
+      lines[i].text == lines_of(sections)[i] and not has_early_comment(rules, lines[i])
+    }
 }
 
 // Returns the checked sections in the convention's order, whatever their order in the list.
 pub fn read(rules: Convention, text: Str) -> List<Section> {
   claim if succeeds { is_orchestra(rules, result) }
 
+  // No chair's comment may hold a doubling.
+  claim if succeeds {
+    every line in tidy_lines(text) { not has_early_comment(rules, line) }
+  }
+
   // If any line states a total, it's the sum of the headcounts.
   claim if succeeds {
     every line in tidy_lines(text) {
       every digits: Text {
-        if states_total(line, digits) { digits == "{count_players(result)}" }
+        if states_total(line.text, digits) { digits == "{count_players(result)}" }
       }
     }
   }
@@ -164,9 +176,13 @@ pub fn read(rules: Convention, text: Str) -> List<Section> {
 
 fn read_lines(rules: Convention, text: Str) -> Reading {
   claim if succeeds {
+    every line in tidy_lines(text) { not has_early_comment(rules, line) }
+  }
+
+  claim if succeeds {
     every line in tidy_lines(text) {
       every digits: Text {
-        if states_total(line, digits) { result.total?.digits == digits }
+        if states_total(line.text, digits) { result.total?.digits == digits }
       }
     }
   }
@@ -178,9 +194,10 @@ fn read_lines(rules: Convention, text: Str) -> Reading {
   var reading = Reading {}
   lines = tidy_lines(text)
   for index, line in lines {
+    invariant every i in 0..index { not has_early_comment(rules, lines[i]) }
     invariant every i in 0..index {
       every digits: Text {
-        if states_total(lines[i], digits) { reading.total?.digits == digits }
+        if states_total(lines[i].text, digits) { reading.total?.digits == digits }
       }
     }
 
@@ -190,7 +207,7 @@ fn read_lines(rules: Convention, text: Str) -> Reading {
 
     spec before = reading
     prove every written: List<Section> {
-      if lists(rules, text, written) { is_expected(rules, before, written, index, line) }
+      if lists(rules, text, written) { is_expected(rules, before, written, index, line.text) }
     } by {
       next_line_is_expected(rules, before, written, index)
     }
@@ -234,37 +251,41 @@ fn Reading.entry(self, section: Str) -> Entry {
   Entry { section, headcount: listed.headcount, chairs: listed.chairs }
 }
 
-fn Reading.add_line(edit self, rules: Convention, line_number: Int, line: Str) {
+fn Reading.add_line(edit self, rules: Convention, line_number: Int, line: Line) {
   claim if old @total is not none { @total == old @total }
   claim every digits: Text {
-    if succeeds and states_total(line, digits) { @total?.digits == digits }
+    if succeeds and states_total(line.text, digits) { @total?.digits == digits }
   }
+
+  claim if has_early_comment(rules, line) { fails }
 
   // A refusal names the section that the line is under, or the one that it tries to begin.
   claim if fails Refusal(refused) {
     refused.section == old @current
-      or (line.cut(':') is (name, some(_)) and name.size > 0 and refused.section == name.trim())
+      or (line.text.cut(':') is (name, some(_))
+        and name.size > 0
+        and refused.section == name.trim())
   }
 
   // A heading is refused if its section is unknown, or has had one already.
   claim every section: Section {
-    if succeeds and splits_as_heading(line, section) {
+    if succeeds and splits_as_heading(line.text, section) {
       rules.has_section(section.name) and not (old @sections).has(section.name)
     }
   }
 
   // Each kind of line that's written is accepted in its place, and adds just what it says.
   spec is_open = old @total is none
-  claim if line.is_empty() { succeeds and identical(self, old self) }
+  claim if line.text.is_empty() { succeeds and identical(self, old self) }
   claim every digits: Text {
-    if is_open and states_total(line, digits) {
+    if is_open and states_total(line.text, digits) {
       succeeds and identical(self, Reading { ..old self, total: @total })
     }
   }
 
   claim every section: Section {
     if is_open
-        and splits_as_heading(line, section)
+        and splits_as_heading(line.text, section)
         and rules.has_section(section.name)
         and not (old @sections).has(section.name) {
       succeeds and adds_heading(old self, self, section)
@@ -273,29 +294,39 @@ fn Reading.add_line(edit self, rules: Convention, line_number: Int, line: Str) {
 
   claim every place: Int {
     every chair: Chair {
-      if is_open and splits_as_chair(line, place, chair) and old @current is some(name) {
+      if is_open
+          and splits_as_chair(line.text, place, chair)
+          and not has_early_comment(rules, line)
+          and old @current is some(name) {
         succeeds and adds_chair(old self, self, name, place, chair)
       }
     }
   }
 
-  if line.is_empty() { return }
+  if line.text.is_empty() { return }
   if @total is not none {
     fail BadLine { line_number, reason: "nothing can follow the total" }
   }
 
-  if read_total(line) is some(digits) {
+  if read_total(line.text) is some(digits) {
     @total = Total { line_number, digits }
-  } else if line[0] is not '0'..='9' | ':' and line.cut(':') is (name, some(count)) {
+  } else if line.text[0] is not '0'..='9' | ':' and line.text.cut(':') is (name, some(count)) {
     @add_heading(rules, name.trim(), count.trim())
   } else {
     section = @current
       else fail BadLine { line_number, reason: "expected a heading such as \"flute: 2 players\"" }
 
-    chair = read_chair(line) else fail refusal(
+    chair = read_chair(line.text) else fail refusal(
       section,
-      "line {line_number}, \"{line}\", isn't a chair such as \"3. flute, doubling piccolo\"",
+      "line {line_number}, \"{line.text}\", isn't a chair such as \"3. flute, doubling piccolo\"",
     )
+
+    if may_hold_doubling(rules, line.comment) {
+      fail refusal(
+        section,
+        "line {line_number} may have a doubling in its comment, but a comment goes after all the doublings",
+      )
+    }
 
     @sections[section].chairs.push(chair)
   }
@@ -346,4 +377,18 @@ fn read_chair(line: Str) -> WrittenChair? {
   if words.size > 1 { words[1] = try words[1].strip_prefix("doubling ") }
   if words.has("") { return none }
   WrittenChair { number, words }
+}
+
+// A comment such as "Ann, doubling piccolo" could be a remark, or a name that was put in before the
+// chair's doublings. Each piece that follows a comma is tried, as far as any #.
+fn may_hold_doubling(rules: Convention, comment: Str) -> Bool {
+  claim if not comment.has(',') { not result }
+
+  (_, some(rest)) = comment.cut(',') else return false
+  rest.split(',').any(piece => reads_as_doubling(rules, piece.cut('#').0.trim()))
+}
+
+// An instrument's own name may start with "doubling", so the text is tried both ways.
+fn reads_as_doubling(rules: Convention, text: Str) -> Bool {
+  rules.instrument(text) is not none or rules.instrument(text.trim_prefix("doubling ")) is not none
 }

@@ -67,6 +67,23 @@ test "a line that isn't a chair is never skipped" {
   expect refused("{line}\n{others}") == "line 1: expected a heading such as \"flute: 2 players\""
 }
 
+test "reading stops at a comment that may hold a doubling, even one that the chair has" {
+  comment = each("#, flute", "# Ann, pic", "# Ann,, doubling piccolo,", "# Ann # booked, afl")
+  expect refused("flute: 2 players\n1. flute, doubling piccolo {comment}\nharp: 1\n")
+    == "flute: line 2 may have a doubling in its comment, but a comment goes after all the doublings"
+}
+
+test "a comment is a remark unless a whole piece of it is an instrument, with the same capitals" {
+  comment = each(
+    "# piccolo, Ann",
+    "# Ann,",
+    "# Ann, doubling",
+    "# Ann, Piccolo",
+    "# Ann, doubling doubling pic",
+  )
+  expect refused("flute: 1 player\n1. flute {comment}\n{others}") is none
+}
+
 test "the total counts a doubling player once, and comes last" {
   list = "flute: 1 player\n1. flute, doubling piccolo\n{others}"
   expect refused("{list}2 players in all\n\n# end") is none

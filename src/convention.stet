@@ -59,18 +59,23 @@ pub fn tidy(text: Str) -> Text { unicode.nfc(unicode.words(text).join(" ")) }
 // What Unicode counts as the end of a line, besides LF. CR LF has to come before CR.
 const line_ends: List<Text> = ["\r\n", "\r", "\u{b}", "\u{c}", "\u{85}", "\u{2028}", "\u{2029}"]
 
-// Returns each line of a convention or a list, tidied and without its comment.
-pub fn tidy_lines(text: Str) -> List<Text> {
+// A line's text, and what follows the # of its comment, if it has one.
+pub data Line { text: Text, comment: Text = "" }
+
+// Returns each line of a convention or a list, tidied and parted from its comment.
+pub fn tidy_lines(text: Str) -> List<Line> {
   var evened: Text = text
   for end in line_ends { evened = evened.replace(end, "\n") }
-  evened.lines().map(without_comment)
+  evened.lines().map(tidy_line)
 }
 
-// Returns a tidy line without its comment, which runs from a # that starts a word to the end. A #
-// that's attached to a word may be a sharp, as in "horn in F#", so it stays.
-fn without_comment(line: Str) -> Text {
+// A comment runs from a # that starts a word to the end of the line. A # that's attached to a word
+// may be a sharp, as in "horn in F#", so it stays in the text.
+fn tidy_line(line: Str) -> Line {
   tidied = tidy(line)
-  if tidied.starts_with("#") { "" } else { tidied.cut_text(" #").0 }
+  if tidied.strip_prefix("#") is some(comment) { return Line { text: "", comment } }
+  (text, comment) = tidied.cut_text(" #")
+  Line { text, comment: comment else "" }
 }
 
 // These characters have a job in the shorthand, the chair list or the convention file.
@@ -101,7 +106,7 @@ pub fn parse(text: Str) -> Convention {
 
   var convention = Convention {}
   for index, line in tidy_lines(text) {
-    convention.add_line(line, index) catch mistake {
+    convention.add_line(line.text, index) catch mistake {
       fail BadConvention { line_number: index + 1, mistake }
     }
   }

@@ -28,8 +28,9 @@ test "spacing, line endings and the way an accent was typed make no difference" 
 test "a comment starts at a # that begins the line or follows any kind of space" {
   comment = each("#", "#Ann", "# Ann", "## Ann # booked")
   space = each(" ", "\t", "\u{a0}")
-  expect without_comment(each("", space) + comment) == ""
-  expect without_comment("horn in F#{space}{comment}") == "horn in F#"
+  expect tidy_line(each("", space) + comment) == Line { text: "", comment: comment[1..] }
+  expect tidy_line("horn in F#{space}{comment}")
+    == Line { text: "horn in F#", comment: comment[1..] }
 }
 
 test "a word can't have two meanings" {
@@ -77,7 +78,7 @@ test "a name with any character stays tidy beside each mark that's printed" {
     for typed in ["{char}", "a{char}", "a {char}"] {
       name = parse_name(tidy(typed)) catch _ { continue }
       line = "{name}: 1. {name}, doubling {name} 3[{name}/{name}.{name}] {name}"
-      expect tidy_lines(line) == [line]
+      expect tidy_lines(line) == [Line { text: line }]
       name_count += 1
     }
   }

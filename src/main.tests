@@ -160,7 +160,8 @@ test "under any convention, what's printed is already tidy" (plans: Plans) {
   rules = convention.parse(case.convention)
   sections = shorthand.read(rules, case.texts.typed)
   list = list_of(sections)
-  expect convention.tidy_lines(list) == list.lines().map(line => copy line.trim())
+  expect convention.tidy_lines(list)
+    == list.lines().map(line => convention.Line { text: line.trim() })
   collapsed = shorthand.write_entries(rules, seating.abbreviate_all(rules, sections))
   expect convention.tidy("{collapsed}\n") == collapsed
 }

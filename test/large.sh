@@ -15,6 +15,22 @@ test "$(tail -n 1 list)" = '600000 players in all'
 "$PROGRAM" collapse -c house list > back
 cmp shorthand back
 
+# The same list with a remark on every line.
+sed 's/$/ # Lee, Ann, doubling fee agreed/' list | "$PROGRAM" collapse -c house > back
+cmp shorthand back
+
+# A doubling is noticed at the end of a comment with a million commas.
+awk 'BEGIN {
+  printf "oboe: 0\nflute: 1\n1. flute # Lee"
+  for (i = 0; i < 1000000; i++) printf ", Ann"
+  print ", doubling piccolo"
+}' > list
+code=0
+"$PROGRAM" collapse -c house list > back 2> err || code=$?
+test "$code" = 1
+test ! -s back
+grep -q 'flute: line 3 may have a doubling in its comment' err
+
 # 50,000 sections, each with an abbreviation of its own.
 awk 'BEGIN { for (i = 1; i <= 50000; i++) printf "sections: s%d\na%d = other %d\n", i, i, i }' > wide
 awk 'BEGIN { for (i = 1; i <= 50000; i++) printf "1[1/a%d]%s", i, (i < 50000 ? " - " : "\n") }' > shorthand

@@ -69,8 +69,9 @@ proof fn has_no_byte_order_mark(rules: Convention, sections: [Section]) {
 
 // Tidying the list's lines takes off their indents, and changes nothing else.
 pub spec fn is_tidy(list: Str) -> Bool {
-  tidy_lines(list).size == list.lines().size
-    and every i in 0..list.lines().size { tidy_lines(list)[i] == list.lines()[i].trim() }
+  tidy_lines(list).size == list.lines().size and every i in 0..list.lines().size {
+    tidy_lines(list)[i] == Line { text: list.lines()[i].trim() }
+  }
 }
 
 pub proof fn printed_text_lists(rules: Convention, sections: [Section], list: Str) {

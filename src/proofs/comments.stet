@@ -1,0 +1,33 @@
+// Why a comment can't swallow a printed doubling unnoticed.
+part of chair_list
+
+// A comment that starts before any comma of a printed chair's line ends with the last doubling.
+pub proof fn swallowed_doubling_is_noticed(
+  rules: Convention,
+  comment: Str,
+  before: Str,
+  name: Str,
+) {
+  require rules.instrument(name) is not none
+  require comment == before + ", " + name or comment == before + ", doubling " + name
+  claim may_hold_doubling(rules, comment)
+
+  prove is_name(name)
+
+  spec last = if comment == before + ", " + name { name.bytes } else { "doubling " + name }
+  ends_with_piece(comment, before, " " + last)
+  space_is_trimmed(last)
+  prove (" " + last).cut('#').0.trim() == last
+}
+
+proof fn ends_with_piece(comment: [u8], before: [u8], last: [u8]) {
+  require comment == before + "," + last, not last.has(',')
+  claim comment.cut(',').1 is some(rest) and rest.parts(',').last() == last
+
+  if before.cut(',') is (first, some(middle)) {
+    cut_join(first, ',', middle + "," + last)
+    parts_join(middle, ',', last)
+  } else {
+    cut_join(before, ',', last)
+  }
+}
