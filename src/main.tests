@@ -488,3 +488,14 @@ test "a comment is refused just if it's on a chair's line and could hold a doubl
     expect list_of(chair_list.read(rules, list)) == case.texts.listed
   }
 }
+
+test "a total may have leading zeros" with scenarios {
+  nobody = "flute: 0 players\noboe: 0 players\nhorn: 0 players\n\n00 players in all\n"
+  with_tool(() => {
+    expect collapse_hiring(edited(hiring_list, [(11, "06 players in all")]))
+      == CommandResult { stdout: "3[1.2.3/pic] 2 - 1\n" }
+    expect collapse_hiring(nobody) == CommandResult { stdout: "0 0 - 0\n" }
+    expect collapse_hiring(edited(hiring_list, [(11, "060 players in all")]))
+      == failure(1, ["line 11: the total is 060, but the sections have 6 players"])
+  })
+}
