@@ -111,6 +111,17 @@ spec fn states_total(line: [u8], digits: [u8]) -> Bool {
       or line == digits + " in all")
 }
 
+// If any line states a total, its value is the sum of the headcounts.
+spec fn has_right_total(text: Str, sections: [Section]) -> Bool {
+  every line in tidy_lines(text) {
+    every digits: Text {
+      if states_total(line.text, digits) {
+        value_of_digits(digits, 10) == sections.sum(section => section.headcount)
+      }
+    }
+  }
+}
+
 spec fn section_lines(section: Section) -> List<[u8]> {
   [heading_line(section)]
     + range_list(0, section.headcount).map(index => chair_line(section, index))
@@ -152,6 +163,13 @@ pub fn read(rules: Convention, text: Str) -> List<Section> {
         if states_total(line.text, digits) { digits == "{count_players(result)}" }
       }
     }
+  }
+
+  // A list that's otherwise right is accepted exactly when any total that it states is right too.
+  claim if read_lines(rules, text) returns found
+      and found.entries(rules) returns entries
+      and seating.check_entries(rules, entries) returns checked {
+    succeeds == has_right_total(text, checked)
   }
 
   // A written list reads back with the same chairs.

@@ -499,3 +499,32 @@ test "a total may have leading zeros" with scenarios {
       == failure(1, ["line 11: the total is 060, but the sections have 6 players"])
   })
 }
+
+// Returns a printed list with zeros before each headcount and chair's number, and with no total.
+fn padded_sections(list: Str, zeros: Str) -> Text {
+  lines = list.lines()
+  lines[..lines.size - 1].join("\n").replace(": ", ": {zeros}").replace("\n  ", "\n  {zeros}")
+}
+
+test "a list is accepted just if any total has the right value, whatever zeros lead its numbers" (
+  plans: Plans,
+  zero_count: u8,
+  other: u8,
+) {
+  case = case_of(plans, with_miscounts: false)
+  rules = convention.parse(case.convention)
+  zeros = "0".repeat(zero_count)
+  sections = padded_sections(case.texts.listed, zeros)
+  expect list_of(chair_list.read(rules, sections)) == case.texts.listed
+
+  lines = case.texts.listed.lines()
+  players = i128(lines.count(line => line.starts_with(" ")))
+  for total in [players, 0, players + 1, players * 10, players + (i128(1) << 64), i128(other)] {
+    list = "{sections}\n{zeros}{total} players in all\n"
+    if total == players {
+      expect list_of(chair_list.read(rules, list)) == case.texts.listed
+    } else {
+      expect chair_list.read(rules, list) fails BadLine { line_number: lines.size, .. }
+    }
+  }
+}
