@@ -23,6 +23,8 @@
 6. A comment that's put in just before any comma of a printed chair's line never costs that chair a
    doubling: the list is refused.
 7. A comment with no comma, at the end of any line, never changes what's converted.
+8. A list that's otherwise right is accepted exactly when its total, if it has one, equals its number
+   of players.
 
 ## Other rules that a user would notice
 - Reading stops at the first entry or line that can't be read. It also stops at the first section
@@ -37,7 +39,8 @@
   an entry belongs, that entry's section is named: a fifth wind entry is blamed on the trumpets.
 - A list's wrong total, and a line before its first heading or after its total, belong to no section,
   so they're refused by their line number.
-- A headcount or a chair's number may have leading zeros, but a list's total may not.
+- A headcount, a chair's number or a list's total may have any number of leading zeros. A wrong total
+  is quoted as it was written.
 - Any instrument in the convention can be played in any section. Its player counts only in that one.
 - An instrument is known only if it's a section or has an abbreviation. For one with no short form,
   write `ocarina = ocarina`.

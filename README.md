@@ -95,7 +95,8 @@ The check:
 
 Reading and printing:
 - Accepted shorthand, or an accepted list, gives each section of the convention once, in its order.
-- If an accepted list states a total, that's the sum of its headcounts.
+- A list that's otherwise right is accepted exactly when its total, if it has one, is the sum of its
+  headcounts. The total is judged by its value, so `06` is 6.
 - No list is accepted if the rule for comments objects to one on a chair's line. That rule objects to
   every comment that ends as a printed doubling does, and to none that has no comma.
  the sections that were read, in the layout above. If it's refused, none

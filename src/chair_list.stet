@@ -156,16 +156,8 @@ pub fn read(rules: Convention, text: Str) -> List<Section> {
     every line in tidy_lines(text) { not has_early_comment(rules, line) }
   }
 
-  // If any line states a total, it's the sum of the headcounts.
-  claim if succeeds {
-    every line in tidy_lines(text) {
-      every digits: Text {
-        if states_total(line.text, digits) { digits == "{count_players(result)}" }
-      }
-    }
-  }
-
   // A list that's otherwise right is accepted exactly when any total that it states is right too.
+  claim if succeeds { has_right_total(text, result) }
   claim if read_lines(rules, text) returns found
       and found.entries(rules) returns entries
       and seating.check_entries(rules, entries) returns checked {
@@ -182,7 +174,7 @@ pub fn read(rules: Convention, text: Str) -> List<Section> {
   // The sections are checked before the total, since they say better where a fault is.
   sections = seating.check_entries(rules, reading.entries(rules))
   counted = count_players(sections)
-  if reading.total is some(total) and total.digits != "{counted}" {
+  if reading.total is some(total) and without_leading_zeros(total.digits) != "{counted}" {
     fail BadLine {
       line_number: total.line_number,
       reason: "the total is {total.digits}, but the sections have {players(counted)}",
@@ -205,6 +197,10 @@ fn read_lines(rules: Convention, text: Str) -> Reading {
     }
   }
 
+  claim if succeeds and result.total is some(total) {
+    any line in tidy_lines(text) { states_total(line.text, total.digits) }
+  }
+
   claim every written: List<Section> {
     if lists(rules, text, written) { succeeds and has_read_all(result, written) }
   }
@@ -217,6 +213,10 @@ fn read_lines(rules: Convention, text: Str) -> Reading {
       every digits: Text {
         if states_total(lines[i].text, digits) { reading.total?.digits == digits }
       }
+    }
+
+    invariant if reading.total is some(total) {
+      any i in 0..index { states_total(lines[i].text, total.digits) }
     }
 
     invariant every written: List<Section> {
@@ -271,6 +271,7 @@ fn Reading.entry(self, section: Str) -> Entry {
 
 fn Reading.add_line(edit self, rules: Convention, line_number: Int, line: Line) {
   claim if old @total is not none { @total == old @total }
+  claim if old @total is none and @total is some(total) { states_total(line.text, total.digits) }
   claim every digits: Text {
     if succeeds and states_total(line.text, digits) { @total?.digits == digits }
   }
@@ -370,6 +371,30 @@ fn read_total(line: Str) -> Str? {
 
 fn is_digits(text: Str) -> Bool {
   not text.is_empty() and text.bytes.all(byte => byte.is_digit())
+}
+
+// The last digit always stays, so "00" gives "0".
+fn without_leading_zeros(digits: Str) -> Str {
+  claim if is_digits(digits) { result == signed_decimal(value_of_digits(digits, 10)) }
+
+  var rest = digits
+  while rest.size > 1 and rest[0] == '0' {
+    invariant value_of_digits(rest, 10) == value_of_digits(digits, 10)
+    invariant if is_digits(digits) { is_digits(rest) }
+
+    proof leading_zero_adds_nothing(rest)
+    rest = rest[1..]
+  }
+
+  proof one_decimal(rest)
+  rest
+}
+
+proof fn leading_zero_adds_nothing(digits: [u8]) {
+  require digits.size > 0, digits[0] == '0'
+  claim value_of_digits(digits[1..], 10) == value_of_digits(digits, 10)
+
+  if digits.size > 1 { leading_zero_adds_nothing(digits[..digits.size - 1]) }
 }
 
 fn without_noun(count: Str) -> Str {
