@@ -1,17 +1,7 @@
 # Notes
 
 ## Open questions
-- Should a bare headcount, such as `3`, count as leaving something to be guessed? It doesn't
-  today: it means that many players, each on the section's own instrument, with no doubling.
-- Some catalogues number parts and not seats, as in `3[1.pic.2]`. That's refused today, because a
-  chair's number has to be its place in the brackets.
-- Does a chair list have to come back as the very same text? Today it keeps every player and
-  doubling, but in one standard spelling, so `2[1.2]` comes back as `2`.
-- Should a list need its total? It's optional today, so a file that's cut off in its last chair, as
-  in `1. tuba` for `1. tuba, doubling euphonium`, loses that doubling with no warning. Requiring the
-  total would catch that, but every list that's typed by hand would need one.
-- Should a name be allowed an invisible character, such as a zero-width space? It is today, so two
-  words that look the same can have different meanings. Some scripts need such characters.
+None.
 
 ## Rules that must always hold
 1. A player who doubles is counted once, however many instruments they pick up.
@@ -47,6 +37,8 @@
 - Numbered parts, such as `pic2`, need a line of their own in the convention: `pic2 = piccolo 2`.
 - A dash may be `-`, `--`, an en dash or an em dash. It never stands for 0.
 - Runs of spaces, and how an accent was typed, make no difference to a name.
+- A name may hold an invisible character, such as a zero-width space, so two words that look the same
+  can have different meanings.
 - In a convention or a list, any of Unicode's line breaks ends a line and its comment. That includes a
   lone carriage return, a form feed and an editor's soft line break.
 - Comments in a list aren't kept in the shorthand.

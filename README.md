@@ -64,12 +64,17 @@ may separate two groups. It's worth writing, since it helps to catch an entry th
 Dots separate chairs, and there has to be one chair for each player. A chair starts with its own
 number, for the section's instrument, or with another instrument. Each slash adds a doubling. Write an
 instrument by its abbreviation or its full name. Anything else is refused, including `*3`, `3d1`,
-`2+1` and `3/pic`, which don't say who plays what.
+`2+1` and `3/pic`, which don't say who plays what. A chair's number is its place in the brackets, so
+`3[1.pic.2]` is refused too.
+
+Shorthand comes back from a list in one standard spelling, so `2[1.2]` comes back as `2`.
 
 ## The chair list
 You can edit a list before you collapse it. Every section needs its heading, even with 0 players, and
 the heading has to agree with the numbered lines below it. Sections may come in any order. The total
-is optional, but is checked if it's there.
+is optional, but is checked if it's there. Do keep it: without it, a list that's cut off in its last
+chair, as in `1. tuba` for `1. tuba, doubling euphonium`, looks whole and can lose a doubling unnoticed.
+`collapse` accepts such a list, so check that yours still ends with its total.
 
 A comment, such as the name of a player, goes at the end of its line, after all the doublings. A line
 such as `3. flute # Ann, doubling piccolo` could hold a remark or a doubling, so the list is refused.

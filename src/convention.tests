@@ -42,6 +42,12 @@ test "a word can't have two meanings" {
   expect mistake_in("pic = piccolo\np = pic") == (2, "\"pic\" would mean both piccolo and pic")
 }
 
+test "a name may hold an invisible character, which makes it another name" {
+  convention = parse("sections: flute\npic = piccolo\npi\u{200b}c = piccolo trumpet")
+  expect convention.instrument("pic") == "piccolo"
+  expect convention.instrument("pi\u{200b}c") == "piccolo trumpet"
+}
+
 test "a name that the shorthand or the list couldn't hold is refused" {
   name = each("", "2", "1st", "-", "picc.", "a/b", "a[", "a]", "a,b", "a:b", "a=b", "a\u{1b}b")
   expect parse("x = {name}") fails BadConvention { line_number: 1, mistake: :bad_name(name) }

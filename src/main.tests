@@ -528,3 +528,10 @@ test "a list is accepted just if any total has the right value, whatever zeros l
     }
   }
 }
+
+test "a chair's number is its place in the brackets, and not its part" with scenarios {
+  with_tool(() => {
+    expect run_command("expand -c house '3[1.pic.2] 0 - 0 0'")
+      == failure(1, ["flute: chair 3 is numbered 2, but chairs count up from 1"])
+  })
+}
