@@ -215,10 +215,6 @@ fn read_lines(rules: Convention, text: Str) -> Reading {
       }
     }
 
-    invariant if reading.total is some(total) {
-      any i in 0..index { states_total(lines[i].text, total.digits) }
-    }
-
     invariant every written: List<Section> {
       if lists(rules, text, written) { has_read(reading, written, index) }
     }
@@ -380,7 +376,6 @@ fn without_leading_zeros(digits: Str) -> Str {
   var rest = digits
   while rest.size > 1 and rest[0] == '0' {
     invariant value_of_digits(rest, 10) == value_of_digits(digits, 10)
-    invariant if is_digits(digits) { is_digits(rest) }
 
     proof leading_zero_adds_nothing(rest)
     rest = rest[1..]

@@ -20,14 +20,8 @@ pub proof fn swallowed_doubling_is_noticed(
   prove (" " + last).cut('#').0.trim() == last
 }
 
+// Whatever commas come earlier, the text after the last one is among the pieces that are tried.
 proof fn ends_with_piece(comment: [u8], before: [u8], last: [u8]) {
   require comment == before + "," + last, not last.has(',')
   claim comment.cut(',').1 is some(rest) and rest.parts(',').last() == last
-
-  if before.cut(',') is (first, some(middle)) {
-    cut_join(first, ',', middle + "," + last)
-    parts_join(middle, ',', last)
-  } else {
-    cut_join(before, ',', last)
-  }
 }

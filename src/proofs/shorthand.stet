@@ -43,7 +43,6 @@ proof fn entry_splits_into_chairs(entry: Entry) {
 
     joining.adds_no_byte(texts, ".", '[')
     joining.adds_no_byte(texts, ".", ']')
-    cut_join(signed_decimal(entry.headcount), '[', texts.join(".") + "]")
     cut_join(texts.join("."), ']', "")
   }
 }

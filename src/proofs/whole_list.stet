@@ -157,7 +157,4 @@ spec fn has_read_all(reading: Reading, sections: [Section]) -> Bool {
 proof fn reading_ends(reading: Reading, sections: [Section]) {
   require has_read(reading, sections, lines_of(sections).size)
   claim has_read_all(reading, sections)
-
-  spec begun = reading.sections.size
-  if begun < sections.size { section_is_in_place(sections, begun) }
 }
