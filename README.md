@@ -100,11 +100,11 @@ The check:
 
 Reading and printing:
 - Accepted shorthand, or an accepted list, gives each section of the convention once, in its order.
-- A list that's otherwise right is accepted exactly when its total, if it has one, is the sum of its
-  headcounts. The total is judged by its value, so `06` is 6.
+- A list whose lines can be read, and whose sections are all there and pass the check, is accepted
+  exactly when its total, if it has one, is the sum of its headcounts. That goes by value, so `06` is 6.
 - No list is accepted if the rule for comments objects to one on a chair's line. That rule objects to
   every comment that ends as a printed doubling does, and to none that has no comma.
- the sections that were read, in the layout above. If it's refused, none
+- A conversion prints just the sections that were read, in the layout above. If it's refused, none
   of it is printed, and the exit code isn't 0.
 - No name in a convention starts with a digit, or has a mark that shorthand or a list is split at,
   apart from a space.
@@ -129,7 +129,7 @@ These are **only tested**:
   such as `*3`.
 - That a line is parted from its comment in the right place, and the rest of the rule for comments:
   a piece in the middle or in another spelling, and a remark that has a comma.
- for text that can't be read, and that each refusal gets from the
+- That the right section is blamed for text that can't be read, and that each refusal gets from the
   check to standard error, in the right words.
 - That `collapse` chooses the standard spelling, such as `2` for `2[1.2]`.
 - The command line, that each command runs the right conversion, reading files, and the exact exit
