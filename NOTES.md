@@ -8,13 +8,22 @@ None.
 2. A section whose chairs disagree with its headcount is never converted.
 3. Nothing is guessed. An unknown instrument, a misnumbered or empty chair, a missing or extra
    entry, and an abbreviation with two meanings are all refused.
-4. A refusal names the section at fault, and no part of a conversion is printed.
+4. A refusal names the section at fault, or else the line, and no part of a conversion is printed. A
+   programme with no works has neither to name.
 5. Going to a chair list and back keeps every player, and leaves each doubling on the same chair.
 6. A comment that's put in just before any comma of a printed chair's line never costs that chair a
    doubling: the list is refused.
 7. A comment with no comma, at the end of any line, never changes what's converted.
 8. A list that's otherwise right is accepted exactly when its total, if it has one, equals its number
    of players.
+9. Every work of a concert can be played from its list: each of the work's chairs is there, in the same
+   section and place, with all its instruments. The list has no chair, and no instrument on a chair,
+   that no work asks for.
+10. A concert's player counts once, in the total and among the extras, however many works and
+    instruments they play.
+11. `collapse` accepts every list that `concert` prints, whatever the titles, and keeps each chair's
+    instruments.
+12. The staff only adds notes to a concert's list, and never changes a chair or a count.
 
 ## Other rules that a user would notice
 - Reading stops at the first entry or line that can't be read. It also stops at the first section
@@ -39,7 +48,12 @@ None.
 - Runs of spaces, and how an accent was typed, make no difference to a name.
 - A name may hold an invisible character, such as a zero-width space, so two words that look the same
   can have different meanings.
-- In a convention or a list, any of Unicode's line breaks ends a line and its comment. That includes a
-  lone carriage return, a form feed and an editor's soft line break.
+- In a convention, a list or a programme, any of Unicode's line breaks ends a line and its comment. That
+  includes a lone carriage return, a form feed and an editor's soft line break.
 - Comments in a list aren't kept in the shorthand.
 - A headcount has no limit but the machine's count, 2^56.
+- A programme's line takes its title even if its shorthand is faulty, so a later line can't have it.
+- A fault in the staff is reported along with a programme that has no works. But if the convention or
+  the programme can't be read at all, that alone is reported, with exit code 2.
+- `--staff` comes after `concert`, and only once. Its shorthand has no comments, just as `expand`'s.
+- A title is printed in the list with any control characters that it has. A message escapes them.
