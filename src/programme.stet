@@ -1,0 +1,67 @@
+// A concert's programme, which has a line for each work:
+//
+//     Dvořák: Carnival: 3[1.2.pic] 3[1.2.Eh] 2 2 - 4 2 3 1
+import ./convention { Convention, tidy_lines }
+import ./seating { Refusal, Refusals, Section }
+import ./shorthand
+
+pub data Work { title: Text, sections: List<Section> }
+
+// A message for each fault, in order.
+pub data Faults { messages: List<Text> }
+
+// Reads every line, so that one run reports all that need mending.
+pub fn read(rules: Convention, text: Str) -> List<Work> fails Faults {
+  var works = List<Work>(), messages = List<Text>(), title_lines = Map<Text, Int>()
+  for index, line in tidy_lines(text) {
+    if line.text.is_empty() { continue }
+    work = read_work(rules, index + 1, line.text, edit title_lines) catch faults {
+      messages.extend(faults.messages)
+      continue
+    }
+
+    works.push(work)
+  }
+
+  if not messages.is_empty() { fail Faults { messages } }
+  if works.is_empty() { fail Faults { messages: ["the programme has no works"] } }
+  works
+}
+
+// The title is added to `title_lines` even if the shorthand is faulty.
+fn read_work(
+  rules: Convention,
+  line_number: Int,
+  line: Str,
+  edit title_lines: Map<Text, Int>,
+) -> Work fails Faults {
+  (before, some(entries)) = line.cut_last(':')
+    else fail bad_line(line_number, "expected a title, a colon and the work's shorthand")
+
+  title = before.trim()
+  if title.is_empty() { fail bad_line(line_number, "the work has no title") }
+  if title_lines.get(title) is some(earlier) {
+    fail bad_line(line_number, "\"{title}\" is already the title of line {earlier}")
+  }
+
+  title_lines[title] = line_number
+  Work { title, sections: read_shorthand(rules, "line {line_number}, {title}", entries) }
+}
+
+fn bad_line(line_number: Int, reason: Str) -> Faults {
+  Faults { messages: ["line {line_number}: {reason}"] }
+}
+
+// Reads shorthand as `expand` does, and begins each message with where the shorthand came from.
+pub fn read_shorthand(rules: Convention, source: Str, text: Str) -> List<Section> fails Faults {
+  shorthand.read(rules, text) catch failure {
+    refusals: List<Refusal> = match failure {
+      Refusal(one) => [one]
+      Refusals(many) => many.all
+    }
+
+    fail Faults {
+      messages: refusals.map(refused => "{source}: {refused.section}: {refused.reason}"),
+    }
+  }
+}

@@ -1,0 +1,60 @@
+import ./samples { small }
+
+fn titles(text: Str) -> List<Text> { read(small(), text).map(work => work.title) }
+
+fn faults(text: Str) -> List<Text> {
+  _ = read(small(), text) catch found { return found.messages }
+  []
+}
+
+test "a line is parted at its last colon, and its shorthand is read as usual" {
+  works = read(small(), "Dvořák: Carnival:2[1.pic] 1 - 4 0")
+  expect works.map(work => work.title) == ["Dvořák: Carnival"]
+  expect works[0].sections.map(section => section.headcount) == [2, 1, 4, 0]
+  expect works[0].sections[0].chair(1).instruments == ["piccolo"]
+}
+
+test "blank lines, comments and line breaks are as in a convention" {
+  end = each("\n", "\r\n", "\r", "\u{b}", "\u{c}", "\u{85}", "\u{2028}", "\u{2029}")
+  text = "\u{feff}# Spring{end}{end}Suite in F#: 1 0 0 0 # hired: parts{end}#1: 1{end}B: 0 0 0 1"
+  expect titles(text) == ["Suite in F#", "B"]
+  expect faults("{text}{end}: 0 0 0 1") == ["line 6: the work has no title"]
+}
+
+test "a title's spaces and accents are evened out, and its capitals count" {
+  expect titles("\t La \u{a0} Pe\u{301}ri : 1 0 0 0\nla péri: 1 0 0 0\n:: 1 0 0 0")
+    == ["La Péri", "la péri", ":"]
+  expect faults("La Péri: 1 0 0 0\nLa  Pe\u{301}ri : 1 0 0 0")
+    == ["line 2: \"La Péri\" is already the title of line 1"]
+}
+
+test "every line's faults are reported, and a line with a bad title gets just one message" {
+  text = """
+    Concerto: 4[1.2.3/pic] 2[1.2/ca] - 2 0
+    Interval
+    Overture: 2 2 - 2 0
+
+     : *3
+    Concerto: *3
+    Interval: 2 2
+    Symphony #5: 2 2 - 2 0
+    Concerto: 2 2 - 2 0
+    :
+    """
+  expect faults(text) == [
+    "line 1, Concerto: flute: the headcount is 4, but 3 chairs are listed",
+    "line 1, Concerto: oboe: chair 2 has \"ca\", which isn't in the convention",
+    "line 2: expected a title, a colon and the work's shorthand",
+    "line 5: the work has no title",
+    "line 6: \"Concerto\" is already the title of line 1",
+    "line 7, Interval: horn: the shorthand ends before its entry. Write 0 for any section that has no players",
+    "line 8: expected a title, a colon and the work's shorthand",
+    "line 9: \"Concerto\" is already the title of line 1",
+    "line 10: the work has no title",
+  ]
+}
+
+test "a programme needs a work" {
+  expect faults(each("", "\n \n", "# Overture: 2 2 - 2 0\n")) == ["the programme has no works"]
+  expect faults("Interval") == ["line 1: expected a title, a colon and the work's shorthand"]
+}
