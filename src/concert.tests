@@ -1,0 +1,40 @@
+import ./samples { small }
+
+// Returns a concert whose works have these flutes, and no other players.
+fn with_flutes(entries: [Str]) -> Concert {
+  var text = ""
+  for index, entry in entries { text.add("No. {index}: {entry} 0 - 0 0\n") }
+  read(small(), text) catch _ { panic("the sample programme is valid") }
+}
+
+fn first_flute(entries: [Str]) -> Text { with_flutes(entries).chair(0, 0).instruments.join("/") }
+
+test "a section is as large as in its largest work, and each player counts once" {
+  concert = read(small(), "A: 3[1.2.3/pic/afl] 1 - 0 0\nB: 2 2[1.Eh] - 0 1\nC: 1 1 - 0 1")
+  expect List.filled_by(4, at => concert.headcount(at)) == [3, 2, 0, 1]
+  expect concert.count_players() == 6
+}
+
+test "a chair has each of its instruments once, in the order first met on that chair" {
+  expect first_flute(["1[pic/afl]", "0", "1[afl/Eh/picc]"]) == "piccolo/alto flute/English horn"
+  expect with_flutes(["2[pic.afl]", "2[pic.pic]"]).chair(0, 1).instruments
+    == ["alto flute", "piccolo"]
+}
+
+test "the section's own instrument goes first just if it leads the chair in some work" {
+  expect first_flute(["1[pic]", "1"]) == "flute/piccolo"
+  expect first_flute(["1[pic/fl/afl]", "1[fl]"]) == "flute/piccolo/alto flute"
+  expect first_flute(["1[pic]", "1[afl/fl]"]) == "piccolo/alto flute/flute"
+}
+
+test "nobody is reseated to save a doubling" {
+  concert = with_flutes(["2[1.pic]", "3[1.2.pic]"])
+  expect concert.chair(0, 1).instruments == ["flute", "piccolo"]
+  expect concert.chair(0, 2).instruments == ["piccolo"]
+}
+
+test "the largest headcount takes no memory" {
+  concert = with_flutes(["1[pic]", "{1 << 56}"])
+  expect concert.count_players() == 1 << 56
+  expect concert.chair(0, (1 << 56) - 1).instruments == ["flute"]
+}
