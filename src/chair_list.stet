@@ -58,31 +58,37 @@ pub spec fn text_of(sections: [Section]) -> [u8] {
 
 // Passes a section to `add` a line at a time, since a few digits of shorthand can make a long one.
 pub fn write_section<E>(section: Section, add: fn(Str) fails E) {
-  add("{section.name}: {players(section.headcount)}\n")
+  add(write_heading(section.name, section.headcount))
   for index in 0..section.headcount { add(write_chair(section, index)) }
 }
+
+pub fn write_heading(name: Str, headcount: Size) -> Text { "{name}: {players(headcount)}\n" }
 
 fn write_chair(section: Section, index: Int) -> Text {
   require 0 <= index < section.headcount
   claim result == chair_text(section, index)
 
-  "  {index + 1}. {describe(section.chair(index))}\n"
+  write_numbered(index + 1, section.chair(index))
 }
+
+pub fn write_numbered(number: Int, chair: Chair) -> Text { "  {number}. {describe(chair)}\n" }
 
 // Returns what follows the last section.
 pub fn write_total(sections: [Section]) -> Text {
   claim result == "\n" + total_line(sections) + "\n"
 
-  "\n{players(count_players(sections))} in all\n"
+  write_ending(count_players(sections))
 }
 
-fn players(count: i128) -> Text {
+pub fn write_ending(total: i128) -> Text { "\n{players(total)} in all\n" }
+
+pub fn players(count: i128) -> Text {
   claim result == players_text(count)
 
   if count == 1 { "1 player" } else { "{count} players" }
 }
 
-fn describe(chair: Chair) -> Text {
+pub fn describe(chair: Chair) -> Text {
   claim result == instruments_text(chair)
 
   main = chair.instruments[0]

@@ -7,7 +7,10 @@ import cli
 import io
 import system
 import ./chair_list { BadLine }
+import ./concert { Concert }
 import ./convention { BadConvention, Convention }
+import ./concert_list
+import ./programme { Faults }
 import ./seating { Refusal, Refusals, Section }
 import ./shorthand
 
@@ -22,6 +25,8 @@ type Command =
   | expand(shorthand: Text?)  // turn shorthand, in quotes or on standard input, into a chair list
   // turn a chair list, in a file or on standard input, into shorthand
   | collapse(list: cli.FileOrDash?)
+  // turn a programme, in a file or on standard input, into one chair list for all its works
+  | concert(programme: cli.FileOrDash?)
 
 Options is cli.Cli { convention as "-c --convention FILE", command as "COMMAND" }
 
@@ -78,6 +83,20 @@ fn print_section(section: Section) {
   }
 }
 
+fn print_concert(plan: Concert) {
+  print(concert_list.write_summary(plan))
+  for at in 0..plan.names.size { print_concert_section(plan, at) }
+  print(chair_list.write_ending(plan.count_players()))
+}
+
+fn print_concert_section(plan: Concert, at: Int) {
+  require 0 <= at < plan.names.size
+
+  io.with_stdout(add => concert_list.write_section(plan, at, text => add(text))) catch cause {
+    fail LostOutput { cause }
+  }
+}
+
 fn print(text: Str) {
   claim if succeeds { io.printed() == text }
 
@@ -93,6 +112,7 @@ fn run(options: Options) {
     :expand(some(text)) => expand(rules, text)
     :expand(none) => expand(rules, read_input(none).trim_prefix("\u{feff}"))
     :collapse(list) => collapse(rules, read_input(list?.path()))
+    :concert(file) => print_concert(concert.read(rules, read_input(file?.path())))
   }
 }
 
@@ -113,6 +133,11 @@ fn report_refusals(refusals: [Refusal]) -> u8 {
   refused_code
 }
 
+fn report_faults(messages: [Text]) -> u8 {
+  for message in messages { _ = report(refused_code, message) }
+  refused_code
+}
+
 fn main() -> u8 {
   claim if run failed _ { result != 0 }
   claim after run(_) failed Refusals(refusals) { report_refusals(refusals: refusals.all) called }
@@ -123,6 +148,7 @@ fn main() -> u8 {
     return match failure {
       Refusal(refused) => report_refusals([refused])
       Refusals(refusals) => report_refusals(refusals.all)
+      Faults(faults) => report_faults(faults.messages)
       BadLine(bad) => report(refused_code, "line {bad.line_number}: {bad.reason}")
       BadConvention(bad) => {
         line = bad.line_number.map(number => ", line {number}") else ""

@@ -535,3 +535,151 @@ test "a chair's number is its place in the brackets, and not its part" with scen
       == failure(1, ["flute: chair 3 is numbered 2, but chairs count up from 1"])
   })
 }
+
+const concert_convention = """
+  sections: flute, oboe
+  sections: horn
+  pic = piccolo
+  afl = alto flute
+  Eh = English horn
+  Wtb = Wagner tuba
+  """
+
+fn run_concert(text: Str, options: Str = "") -> CommandResult {
+  write_file("concert", concert_convention)
+  run_command("concert -c concert {options}", input: text)
+}
+
+test "a programme, from a file or from standard input, gives one list" with scenarios {
+  text = """
+    Overture: 2 2 - 2
+    Concerto: 3[1.2.pic] 1 - 0
+    Symphony: 3[1.2.3/pic] 2[1.2/Eh] - 2
+
+    """
+  list = """
+    # Overture: 6 players
+    # Concerto: 4 players
+    # Symphony: 7 players
+
+    flute: 3 players
+      1. flute
+      2. flute
+      3. flute, doubling piccolo
+        # Overture: tacet
+        # Concerto: piccolo
+        # Symphony: flute, doubling piccolo
+    oboe: 2 players
+      1. oboe
+      2. oboe, doubling English horn
+        # Overture: oboe
+        # Concerto: tacet
+        # Symphony: oboe, doubling English horn
+    horn: 2 players
+      1. horn
+        # Overture: horn
+        # Concerto: tacet
+        # Symphony: horn
+      2. horn
+        # Overture: horn
+        # Concerto: tacet
+        # Symphony: horn
+
+    7 players in all
+
+    """
+  expected = CommandResult { stdout: list }
+  with_tool(() => {
+    write_file("programme", text)
+    expect run_concert("", "programme") == expected
+    expect run_concert(text) == expected
+    expect run_concert(text, "-") == expected
+    expect run_command("collapse -c concert", input: list)
+      == CommandResult { stdout: "3[1.2.3/pic] 2[1.2/Eh] - 2\n" }
+  })
+}
+
+test "a chair's notes are left out only if its instruments come in the same order" with scenarios {
+  text = """
+    A: 3[1/afl/pic.afl.pic/flute] 1[Eh] - 0
+    B: 3[1/pic/afl.pic/flute.piccolo/flute] 1[Eh/oboe] - 0
+    C: 3[1/afl/pic.afl/pic.pic/flute] 1[1] - 0
+
+    """
+  list = """
+    # A: 4 players
+    # B: 4 players
+    # C: 4 players
+
+    flute: 3 players
+      1. flute, doubling alto flute, piccolo
+        # A: flute, doubling alto flute, piccolo
+        # B: flute, doubling piccolo, alto flute
+        # C: flute, doubling alto flute, piccolo
+      2. alto flute, doubling piccolo, flute
+        # A: alto flute
+        # B: piccolo, doubling flute
+        # C: alto flute, doubling piccolo
+      3. piccolo, doubling flute
+    oboe: 1 player
+      1. oboe, doubling English horn
+        # A: English horn
+        # B: English horn, doubling oboe
+        # C: oboe
+    horn: 0 players
+
+    4 players in all
+
+    """
+  with_tool(() => { expect run_concert(text) == CommandResult { stdout: list } })
+}
+
+test "a title may look like a chair, and collapse still accepts the list" with scenarios {
+  text =
+    "# Spring concert\r\n\r\n  Bach:  Suite in F#, flute, oboe : 1 0 0  # hired: parts, piccolo\r\n"
+      + "# Cut: 9 9 9\r\nDvor\u{30c}a\u{301}k: No. 2, doubling piccolo:1[1/pic] 1 - 0\r\n"
+  list = """
+    # Bach: Suite in F#, flute, oboe: 1 player
+    # Dvořák: No. 2, doubling piccolo: 2 players
+
+    flute: 1 player
+      1. flute, doubling piccolo
+        # Bach: Suite in F#, flute, oboe: flute
+        # Dvořák: No. 2, doubling piccolo: flute, doubling piccolo
+    oboe: 1 player
+      1. oboe
+        # Bach: Suite in F#, flute, oboe: tacet
+        # Dvořák: No. 2, doubling piccolo: oboe
+    horn: 0 players
+
+    2 players in all
+
+    """
+  with_tool(() => {
+    expect run_concert(text) == CommandResult { stdout: list }
+    expect run_command("collapse -c concert", input: list)
+      == CommandResult { stdout: "1[1/pic] 1 - 0\n" }
+  })
+}
+
+test "a faulty programme gets a message for each fault, and no list" with scenarios {
+  with_tool(() => {
+    expect run_concert("Overture: 2 2 - 2\nInterval\n\nConcerto: 4[1.2.3/pic] 2[1.2/ca] - 2\n")
+      == failure(1, [
+        "line 2: expected a title, a colon and the work's shorthand",
+        "line 4, Concerto: flute: the headcount is 4, but 3 chairs are listed",
+        "line 4, Concerto: oboe: chair 2 has \"ca\", which isn't in the convention",
+      ])
+    expect run_concert("Fanfare: 0 0 - 4\n# again after the interval\nFanfare : 0 0 - 4\n")
+      == failure(1, ["line 3: \"Fanfare\" is already the title of line 1"])
+    expect run_concert("\n# to come\n") == failure(1, ["the programme has no works"])
+  })
+}
+
+test "a programme that can't be read exits with 2" with scenarios {
+  with_tool(() => {
+    expect run_concert("", "gone") == failure(2, ["\"gone\": no such file or folder"])
+    expect run_command("concert -c house", input: [0xff])
+      == failure(2, ["the input isn't UTF-8 text"])
+  })
+}
