@@ -12,7 +12,7 @@
 //     1 player in all
 import ./chair_list { describe, players }
 import ./concert { Concert, chair_in }
-import ./seating { Section, count_players }
+import ./seating { Chair, Section, count_players }
 
 // Returns what comes before the first section.
 pub fn write_summary(plan: Concert) -> Text {
@@ -20,6 +20,8 @@ pub fn write_summary(plan: Concert) -> Text {
   for work in plan.works {
     summary.add("# {work.title}: {players(count_players(work.sections))}\n")
   }
+
+  if plan.count_extras() is some(extras) { summary.add("# to hire as extras: {players(extras)}\n") }
 
   summary + "\n"
 }
@@ -36,7 +38,15 @@ pub fn write_section<E>(plan: Concert, at: Int, add: fn(Str) fails E) {
 fn write_chair(plan: Concert, at: Int, index: Int) -> Text {
   proved require 0 <= at < plan.names.size and 0 <= index < plan.headcount(at)
 
-  chair_list.write_numbered(index + 1, plan.chair(at, index)) + write_work_notes(plan, at, index)
+  chair = plan.chair(at, index)
+  var text = chair_list.write_numbered(index + 1, chair)
+  if plan.staff is some(staff) { text.add(write_staff_note(staff[at], index, chair)) }
+  text + write_work_notes(plan, at, index)
+}
+
+fn write_staff_note(staff: Section, index: Int, chair: Chair) -> Text {
+  needed = concert.lacking(staff, index, chair) else return "    # extra\n"
+  if needed.is_empty() { "" } else { "    # staff player also needs {needed.join(", ")}\n" }
 }
 
 fn write_work_notes(plan: Concert, at: Int, index: Int) -> Text {

@@ -26,9 +26,14 @@ type Command =
   // turn a chair list, in a file or on standard input, into shorthand
   | collapse(list: cli.FileOrDash?)
   // turn a programme, in a file or on standard input, into one chair list for all its works
-  | concert(programme: cli.FileOrDash?)
+  | concert(programme: cli.FileOrDash?, ConcertOptions)
+
+data ConcertOptions {
+  staff: Text?,  // the permanent players, so that the list notes what they don't cover
+}
 
 Options is cli.Cli { convention as "-c --convention FILE", command as "COMMAND" }
+ConcertOptions is cli.Cli { staff as "--staff SHORTHAND" }
 
 const refused_code: u8 = 1
 const setup_code: u8 = 2
@@ -112,7 +117,8 @@ fn run(options: Options) {
     :expand(some(text)) => expand(rules, text)
     :expand(none) => expand(rules, read_input(none).trim_prefix("\u{feff}"))
     :collapse(list) => collapse(rules, read_input(list?.path()))
-    :concert(file) => print_concert(concert.read(rules, read_input(file?.path())))
+    :concert(file, given) =>
+      print_concert(concert.read(rules, read_input(file?.path()), given.staff))
   }
 }
 

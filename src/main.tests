@@ -683,3 +683,90 @@ test "a programme that can't be read exits with 2" with scenarios {
       == failure(2, ["the input isn't UTF-8 text"])
   })
 }
+
+test "the staff's notes name the extras, and what a staff player lacks" with scenarios {
+  text = """
+    Suite: 3[1.2/afl/pic.pic] 2[1.2/Eh] - 1[1/Wtb]
+    Encore: 2[1.2/pic] 2[1.2/Eh] - 1[1/Wtb]
+
+    """
+  list = """
+    # Suite: 6 players
+    # Encore: 5 players
+    # to hire as extras: 2 players
+
+    flute: 3 players
+      1. flute
+      2. flute, doubling alto flute, piccolo
+        # staff player also needs alto flute, piccolo
+        # Suite: flute, doubling alto flute, piccolo
+        # Encore: flute, doubling piccolo
+      3. piccolo
+        # extra
+        # Suite: piccolo
+        # Encore: tacet
+    oboe: 2 players
+      1. oboe
+      2. oboe, doubling English horn
+        # extra
+    horn: 1 player
+      1. horn, doubling Wagner tuba
+        # staff player also needs Wagner tuba
+
+    6 players in all
+
+    """
+  with_tool(() => {
+    expect run_concert(text, "--staff '2[1/pic.2] 1 - 4[1.2/Wtb.3.4]'")
+      == CommandResult { stdout: list }
+  })
+}
+
+test "spare staff add no chair and no instrument" with scenarios {
+  list = """
+    # Serenade: 3 players
+    # to hire as extras: 0 players
+
+    flute: 2 players
+      1. flute
+      2. piccolo
+    oboe: 1 player
+      1. oboe
+        # staff player also needs oboe
+    horn: 0 players
+
+    3 players in all
+
+    """
+  with_tool(() => {
+    expect run_concert("Serenade: 2[1.pic] 1 - 0\n", "--staff '3[1.2/pic.3] 1[Eh] - 2'")
+      == CommandResult { stdout: list }
+  })
+}
+
+test "the staff's faults come before the programme's" with scenarios {
+  staff = "--staff '2 3[1.Eh] - 4'"
+  fault = "staff: oboe: the headcount is 3, but 2 chairs are listed"
+  with_tool(() => {
+    expect run_concert("Overture: 2 2 - 2\n", staff) == failure(1, [fault])
+    expect run_concert(": 2 2 - 2", staff) == failure(1, [fault, "line 1: the work has no title"])
+    expect run_concert("", staff) == failure(1, [fault, "the programme has no works"])
+    expect run_concert("", "{staff} gone") == failure(2, ["\"gone\": no such file or folder"])
+    expect run_concert("Overture: 2 2 - 2", "--staff ''") == failure(1, [
+      "staff: flute: the shorthand ends before its entry. Write 0 for any section that has no players",
+    ])
+  })
+}
+
+test "only concert takes a staff, and only one" with scenarios {
+  staff = "--staff '0 0 0 0'"
+  (command, input) = each(
+    ("expand {staff}", "0 0 0 0"),
+    ("collapse {staff}", sample_list),
+    ("concert {staff} {staff}", "Overture: 0 0 0 0"),
+  )
+  with_tool(() => {
+    refused = run_command("-c house {command}", input: input)
+    expect refused.exit_code == 2 and refused.stdout == "" and refused.stderr.contains("--staff")
+  })
+}
