@@ -1,5 +1,7 @@
 // These tests run the real main on a simulated machine.
+import unicode
 import server/scenarios { CommandResult, run_command, start_command, write_file }
+import ./concert_model { Teams, WorkPlans, concert_of }
 import ./model { Piece, Plans, Player, case_of, instrument, instruments_of, section_texts }
 import ./samples { small, small_convention }
 
@@ -769,4 +771,65 @@ test "only concert takes a staff, and only one" with scenarios {
     refused = run_command("-c house {command}", input: input)
     expect refused.exit_code == 2 and refused.stdout == "" and refused.stderr.contains("--staff")
   })
+}
+
+test "under any convention, a concert's list is as the model says, and collapse keeps its chairs" (
+  plans: Plans,
+  works: WorkPlans,
+  staff: Teams?,
+) with scenarios {
+  house = case_of(plans, with_miscounts: false).convention
+  case = concert_of(plans, works, staff)
+  option = case.staff.map(text => "--staff \"{text}\"") else ""
+  with_tool(() => {
+    write_file("own", house)
+    expect run_command("concert -c own {option}", input: case.programme)
+      == CommandResult { stdout: case.list }
+    collapsed = run_command("collapse -c own", input: case.list).stdout
+    expect run_command("expand -c own", input: collapsed)
+      == CommandResult { stdout: case.bare_list }
+  })
+}
+
+test "work notes are compared as they read, even for an instrument called tacet" with scenarios {
+  with_tool(() => {
+    write_file("odd", "sections: tacet")
+    expect run_command("concert -c odd", input: "A: 1\nB: 0").stdout
+      == "# A: 1 player\n# B: 0 players\n\ntacet: 1 player\n  1. tacet\n\n1 player in all\n"
+  })
+}
+
+fn list_for(plan: Concert) -> Text {
+  var list = concert_list.write_summary(plan)
+  for at in 0..plan.names.size { concert_list.write_section(plan, at, text => list.add(text)) }
+  list + chair_list.write_ending(plan.count_players())
+}
+
+// The text may also end its line or make a comment of it, so the works aren't known in advance.
+test "whatever a title holds, collapse keeps the chairs of any list that's printed" (title: Text) {
+  rules = small()
+  plan = concert.read(rules, "{title}: 1[pic] 0 0 0\nEncore: 1 1 0 0", "1 0 0 0") catch _ { return }
+  for at, section in chair_list.read(rules, list_for(plan)) {
+    expect section.headcount == plan.headcount(at)
+    for index in 0..section.headcount { expect section.chair(index) == plan.chair(at, index) }
+  }
+}
+
+test "collapse accepts a list with any character at the start, middle and end of a title" {
+  set_time_limit(120s)
+  rules = convention.parse("sections: flute\npic = piccolo")
+  var text = "Encore: 1\n"
+  for code in 0..=0x10ffff {
+    char = Char.of(u32(code)) else continue
+    if unicode.category(char) is :unassigned | :private_use { continue }
+
+    // These would end the programme's line, or start its comment.
+    if char == '#' or LineEnd.all.any(end => end.text == "{char}") { continue }
+    text.add("{char}{code}. {char}flute, doubling piccolo{char}: 1[pic]\n")
+  }
+
+  plan = concert.read(rules, text)
+  expect plan.works.size == text.lines().size > 150_000
+  expect list_of(chair_list.read(rules, list_for(plan)))
+    == list_of(shorthand.read(rules, "1[1/pic]"))
 }

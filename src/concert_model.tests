@@ -1,0 +1,125 @@
+// A model of concerts, which works out their texts from the ticket's words. It takes each work's
+// chairs from the list that the model of `expand` gives, and uses none of the program's code.
+import ./model { Plan, Plans, Player, Texts, case_of }
+
+// Titles are made of these, which include the words and marks of a list's own lines.
+pub table TitleWord | printed: Str        | typed: Str {
+  word              | "Suite"             | "Suite"
+  small             | "suite"             | "suite"
+  accented          | "Dvořák:"           | "Dvor\u{30c}a\u{301}k:"
+  sharp             | "in F#"             | "in \u{a0}F#"
+  heading           | "a: 2 players"      | "a:\t2 players"
+  chair             | "1. a, doubling A"  | "1. a,  doubling A"
+  total             | "3 players in all"  | "3 players in all"
+  extras            | "to hire as extras" | "to hire as extras"
+}
+
+type TitleWords = List<TitleWord> where 1 <= it.size <= 3
+type Team = List<Player> where it.size <= 4
+
+// The convention's instruments take these teams in turn.
+pub type Teams = List<Team> where 1 <= it.size <= 3
+pub data WorkPlan { title: TitleWords, teams: Teams }
+pub type WorkPlans = List<WorkPlan> where 1 <= it.size <= 4
+
+// A section's name, and each of its chairs as `expand` words it.
+data Part { name: Text, chairs: List<Text> = [] }
+data Piece { title: Text, parts: List<Part> }
+
+// `bare_list` is the list without its notes.
+pub data ConcertCase { programme: Text = "", staff: Text?, list: Text = "", bare_list: Text = "" }
+
+fn texts_of(plans: Plans, teams: Teams) -> Texts {
+  seated = List.filled_by(plans.size, i => Plan { ..plans[i], team: teams[i % teams.size] })
+  case_of(seated, with_miscounts: false).texts
+}
+
+fn parts_of(texts: Texts) -> List<Part> {
+  var parts = List<Part>()
+  for line in texts.listed.lines() {
+    if line.cut(':') is (name, some(_)) { parts.push(Part { name }) }
+    if line.cut_text(". ") is (_, some(chair)) { parts[parts.size - 1].chairs.push(chair) }
+  }
+
+  parts
+}
+
+fn instruments_in(chair: Str) -> List<Text> {
+  (lead, some(rest)) = chair.cut_text(", doubling ") else return [chair]
+  var names: List<Text> = [lead]
+  for name in rest.split(',') { names.push(name.trim()) }
+  names
+}
+
+fn merged(own: Str, chairs: [Text]) -> List<Text> {
+  var names = List<Text>()
+  for chair in chairs {
+    for name in instruments_in(chair) { names.push_unique(name) }
+  }
+
+  if chairs.any(chair => instruments_in(chair)[0] == own) { names.sort_by(name => name != own) }
+  names
+}
+
+fn players(count: Int) -> Text { count.with_noun("player") }
+
+pub fn concert_of(plans: Plans, works: WorkPlans, staff_teams: Teams?) -> ConcertCase {
+  staff_texts = staff_teams.map(teams => texts_of(plans, teams))
+  staff = staff_texts.map(parts_of)
+  var case = ConcertCase { staff: staff_texts?.typed }, pieces = List<Piece>(), top = ""
+  for work in works {
+    var title = work.title.map(word => word.printed).join(" ")
+    var typed = work.title.map(word => word.typed).join(" ")
+    while pieces.any(piece => piece.title == title) {
+      title.add("!")
+      typed.add("!")
+    }
+
+    texts = texts_of(plans, work.teams)
+    case.programme.add(" {typed} : {texts.typed} # parts: hired\n\n")
+    parts = parts_of(texts)
+    top.add("# {title}: {players(parts.sum(part => part.chairs.size))}\n")
+    pieces.push(Piece { title, parts })
+  }
+
+  var body = "", total = 0, extras = 0
+  for at, first in pieces[0].parts {
+    var chair_lines = List<Text>(), noted = ""
+    loop {
+      index = chair_lines.size
+      chairs = pieces.filter_map(piece => piece.parts[at].chairs.get(index))
+      if chairs.is_empty() { break }
+      names = merged(first.name, chairs)
+      doublings = if names.size > 1 { ", doubling {names[1..].join(", ")}" } else { "" }
+      line = "  {index + 1}. {names[0]}{doublings}\n"
+      chair_lines.push(line)
+      noted.add(line)
+      total += 1
+      if staff is some(ours) {
+        if ours[at].chairs.get(index) is some(held) {
+          needs = names.filter(name => not instruments_in(held).has(name))
+          if needs.size > 0 {
+            noted.add("    # staff player also needs {needs.join(", ")}\n")
+          }
+        } else {
+          noted.add("    # extra\n")
+          extras += 1
+        }
+      }
+
+      notes = pieces.map(piece => piece.parts[at].chairs.get(index) else "tacet")
+      if Set.of(notes).size == 1 { continue }
+      for i, piece in pieces { noted.add("    # {piece.title}: {notes[i]}\n") }
+    }
+
+    heading = "{first.name}: {players(chair_lines.size)}\n"
+    body.add(heading + noted)
+    case.bare_list.add(heading + chair_lines.join(""))
+  }
+
+  if staff is not none { top.add("# to hire as extras: {players(extras)}\n") }
+  ending = "\n{players(total)} in all\n"
+  case.list = "{top}\n{body}{ending}"
+  case.bare_list.add(ending)
+  case
+}
