@@ -40,3 +40,26 @@ cmp shorthand back
 
 # A headcount whose list could never fit in memory is printed as it goes.
 test "$("$PROGRAM" expand -c house '1000000000000 0' | head -n 3 | tail -n 1)" = '  2. flute'
+
+# So is a concert's.
+printf 'Solo: 1[pic] 0\nCrowd: 1000000000000 0\n' > programme
+test "$("$PROGRAM" concert -c house programme | head -n 8 | tail -n 1)" = '  2. flute'
+
+# A concert with 600,000 players, of whom all but three are extras.
+printf 'Winds: 300000 0\nReeds: 2[1.pic] 300000\n' > programme
+"$PROGRAM" concert -c house --staff '2 1' programme > list
+test "$(sed -n 3p list)" = '# to hire as extras: 599997 players'
+test "$(grep -c '^    # extra$' list)" = 599997
+"$PROGRAM" collapse -c house list > back
+test "$(head -c 17 back)" = '300000[1.2/pic.3.'
+
+# 50,000 works, each of which gives the same chair another instrument.
+awk 'BEGIN { print "sections: flute"; for (i = 1; i <= 50000; i++) printf "a%d = other %d\n", i, i }' > many
+awk 'BEGIN { for (i = 1; i <= 50000; i++) printf "No. %d: 1[a%d]\n", i, i }' > programme
+"$PROGRAM" concert -c many --staff 1 programme > list
+test "$(grep -c '^    # No' list)" = 50000
+test "$(grep '^  1\. ' list | tr , '\n' | wc -l)" -eq 50000
+
+# A concert of one work is that work's own list, here with 50,000 sections.
+{ printf 'Only: '; cat shorthand; } | "$PROGRAM" concert -c wide | tail -n +3 > list
+"$PROGRAM" expand -c wide < shorthand | cmp - list

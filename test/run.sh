@@ -39,6 +39,10 @@ expect_exit 1 "$PROGRAM" expand -c house '4[1.2.3/piccolo] 0'
 expect_text err 'flute: the headcount is 4, but 3 chairs are listed'
 test ! -s out
 
+printf 'Symphony: 3[1.2.3/pic] 0\n' > programme
+expect_exit 0 "$PROGRAM" concert -c house programme
+printf '# Symphony: 3 players\n\n' | cat - expected | diff - out
+
 expect_exit 2 "$PROGRAM" expand -c missing '2 2'
 expect_text err 'no such file or folder'
 
@@ -46,6 +50,8 @@ if [ -w /dev/full ]; then
   expect_exit 3 sh -c '"$PROGRAM" expand -c house "2 2" > /dev/full'
   expect_text err 'the output is incomplete'
   expect_exit 3 sh -c '"$PROGRAM" collapse -c house expected > /dev/full'
+  expect_text err 'the output is incomplete'
+  expect_exit 3 sh -c '"$PROGRAM" concert -c house programme > /dev/full'
   expect_text err 'the output is incomplete'
 fi
 
