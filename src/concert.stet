@@ -4,6 +4,7 @@
 import ./convention { Convention }
 import ./programme { Faults, Work }
 import ./seating { Chair, Section }
+import ./shorthand
 
 pub type Concert {
   pub readonly names: List<Text>,  // of the sections
@@ -16,6 +17,19 @@ pub type Concert {
 
 // Reports the staff's faults and then the programme's, all in one run.
 pub fn read(rules: Convention, text: Str, staff_text: Text? = none) -> Concert fails Faults {
+  // The works are the programme's, whatever the staff, and any fault in either refuses the concert.
+  claim if succeeds {
+    programme.read(rules, text) returns works and result.works == works
+  }
+
+  claim if succeeds { result.names == rules.sections() }
+  claim if staff_text is some(typed) {
+    succeeds == (programme.read(rules, text) succeeds and shorthand.read(rules, typed) succeeds)
+      and if succeeds { result.staff == shorthand.read(rules, typed) }
+  } else {
+    succeeds == (programme.read(rules, text) succeeds) and if succeeds { result.staff is none }
+  }
+
   var messages = List<Text>()
   staff = read_staff(rules, staff_text) catch faults {
     messages = faults.messages
@@ -34,8 +48,17 @@ fn read_staff(rules: Convention, text: Text?) -> List<Section>? {
   programme.read_shorthand(rules, "staff", try text)
 }
 
+// The section has a chair at this index, and that chair has the instrument.
+spec fn plays(section: Section, index: Int, instrument: Text) -> Bool {
+  0 <= index < section.headcount and section.chair(index).instruments.has(instrument)
+}
+
 pub fn Concert.headcount(self, at: Int) -> Size {
   require 0 <= at < @names.size
+
+  // Every work's chairs are there, and no chair that no work asks for.
+  claim every work in @works { work.sections[at].headcount <= result }
+  claim result == 0 or any work in @works { work.sections[at].headcount == result }
 
   var most: Size = 0
   for work in @works { most = max(most, work.sections[at].headcount) }
@@ -43,6 +66,8 @@ pub fn Concert.headcount(self, at: Int) -> Size {
 }
 
 pub fn Concert.count_players(self) -> i128 {
+  claim result == range_list(0, @names.size).sum(at => @headcount(at))
+
   var total: i128 = 0
   for at in 0..@names.size { total += i128(@headcount(at)) }
   total
@@ -50,6 +75,20 @@ pub fn Concert.count_players(self) -> i128 {
 
 // Returns none if no staff was given. Spare staff in one section never fill another.
 pub fn Concert.count_extras(self) -> i128? {
+  claim (result is none) == (@staff is none)
+  claim if @staff is some(staff) and result is some(extras) {
+    extras == range_list(0, @names.size).sum(at => max(@headcount(at) - staff[at].headcount, 0))
+  }
+
+  // The extras are enough to play any work with the staff.
+  claim if @staff is some(staff) and result is some(extras) {
+    every work in @works {
+      range_list(0, @names.size)
+          .sum(at => max(work.sections[at].headcount - staff[at].headcount, 0))
+        <= extras
+    }
+  }
+
   staff = try @staff
   var total: i128 = 0
   for at in 0..@names.size { total += i128(max(@headcount(at) - staff[at].headcount, 0)) }
@@ -60,17 +99,60 @@ pub fn Concert.count_extras(self) -> i128? {
 pub fn Concert.chair(self, at: Int, index: Int) -> Chair {
   proved require 0 <= at < @names.size and 0 <= index < @headcount(at)
 
-  played = @works.filter_map(work => chair_in(work.sections[at], index))
+  // It has all that any work asks of it and nothing else, each instrument once.
+  claim every instrument: Text {
+    result.instruments.has(instrument)
+      == any work in @works { plays(work.sections[at], index, instrument) }
+  }
+
+  claim every i in 0..result.instruments.size {
+    every j in 0..i { result.instruments[i] != result.instruments[j] }
+  }
+
+  // The section's own instrument goes first if it leads the chair in any work.
+  claim every work in @works {
+    if index < work.sections[at].headcount
+        and work.sections[at].chair(index).instruments[0] == @names[at] {
+      result.instruments[0] == @names[at]
+    }
+  }
+
   own = @names[at]
   var instruments = Set<Text>()
-  if played.any(chair => chair.instruments[0] == own) { instruments.add(own) }
-  for chair in played { instruments.extend(chair.instruments) }
+  is_led_by_own = @works.any(
+    work => chair_in(work.sections[at], index) is some(chair) and chair.instruments[0] == own
+  )
+  if is_led_by_own { instruments.add(own) }
+  for done, work in @works {
+    invariant every instrument: Text {
+      instruments.has(instrument)
+        == ((is_led_by_own and instrument == own)
+          or any i in 0..done { plays(@works[i].sections[at], index, instrument) })
+    }
+
+    invariant every i in 0..done {
+      if index < @works[i].sections[at].headcount { instruments.size > 0 }
+    }
+
+    invariant if is_led_by_own { instruments.size > 0 and instruments.keys()[0] == own }
+
+    if chair_in(work.sections[at], index) is some(chair) { instruments.extend(chair.instruments) }
+  }
+
   Chair { instruments: instruments.keys() }
 }
 
 // Returns the chair's instruments that the staff player in its place lacks, or none if the chair is
 // an extra's.
 pub fn lacking(staff: Section, index: Int, chair: Chair) -> List<Text>? {
+  claim (result is none) == not 0 <= index < staff.headcount
+  claim if result is some(needed) {
+    every instrument: Text {
+      needed.has(instrument)
+        == (chair.instruments.has(instrument) and not plays(staff, index, instrument))
+    }
+  }
+
   held = try chair_in(staff, index)
   chair.instruments.filter(instrument => not held.instruments.has(instrument))
 }

@@ -1,7 +1,7 @@
 // A concert's programme, which has a line for each work:
 //
 //     Dvořák: Carnival: 3[1.2.pic] 3[1.2.Eh] 2 2 - 4 2 3 1
-import ./convention { Convention, tidy_lines }
+import ./convention { Convention, Line, tidy_lines }
 import ./seating { Refusal, Refusals, Section }
 import ./shorthand
 
@@ -10,10 +10,48 @@ pub data Work { title: Text, sections: List<Section> }
 // A message for each fault, in order.
 pub data Faults { messages: List<Text> }
 
+spec fn written(lines: [Line]) -> [Line] { lines.filter(line => line.text.size > 0) }
+
+// The work has the line's title, and the sections that `expand` finds in its shorthand.
+spec fn states(rules: Convention, line: Str, work: Work) -> Bool {
+  line.cut_last(':') is (title, some(entries))
+    and work.title == title.trim()
+    and shorthand.read(rules, entries) returns sections
+    and work.sections == sections
+}
+
 // Reads every line, so that one run reports all that need mending.
 pub fn read(rules: Convention, text: Str) -> List<Work> fails Faults {
+  // No line is passed over unless it's blank or a comment.
+  spec lines = written(tidy_lines(text))
+  claim if succeeds {
+    result.size == lines.size > 0
+      and every i in 0..lines.size { states(rules, lines[i].text, result[i]) }
+  }
+
+  // Each work has a title of its own.
+  claim if succeeds {
+    every i in 0..result.size {
+      result[i].title.size > 0 and every j in 0..i { result[i].title != result[j].title }
+    }
+  }
+
+  claim if succeeds {
+    every work in result { seating.is_orchestra(rules, work.sections) }
+  }
+
+  claim if fails Faults(faults) { faults.messages.size > 0 }
+
   var works = List<Work>(), messages = List<Text>(), title_lines = Map<Text, Int>()
   for index, line in tidy_lines(text) {
+    spec done = written(tidy_lines(text)[..index])
+
+    invariant if messages.is_empty() {
+      works.size == done.size and every i in 0..done.size { states(rules, done[i].text, works[i]) }
+    }
+
+    invariant every work in works { title_lines.has(work.title) }
+
     if line.text.is_empty() { continue }
     work = read_work(rules, index + 1, line.text, edit title_lines) catch faults {
       messages.extend(faults.messages)
@@ -35,6 +73,12 @@ fn read_work(
   line: Str,
   edit title_lines: Map<Text, Int>,
 ) -> Work fails Faults {
+  claim if succeeds {
+    states(rules, line, result) and seating.is_orchestra(rules, result.sections)
+  }
+
+  claim if fails Faults(faults) { faults.messages.size > 0 }
+
   (before, some(entries)) = line.cut_last(':')
     else fail bad_line(line_number, "expected a title, a colon and the work's shorthand")
 
