@@ -140,6 +140,8 @@ fn report_refusals(refusals: [Refusal]) -> u8 {
 }
 
 fn report_faults(messages: [Text]) -> u8 {
+  claim every fault in messages { report(message: fault) called }
+
   for message in messages { _ = report(refused_code, message) }
   refused_code
 }
@@ -148,6 +150,7 @@ fn main() -> u8 {
   claim if run failed _ { result != 0 }
   claim after run(_) failed Refusals(refusals) { report_refusals(refusals: refusals.all) called }
   claim after run(_) failed Refusal(refused) { report_refusals(refusals: [refused]) called }
+  claim after run(_) failed Faults(faults) { report_faults(messages: faults.messages) called }
 
   options = cli.read<Options>("chairs", reject_repeats: true) catch e { return cli.report(e) }
   run(options) catch failure {
