@@ -214,7 +214,10 @@ fn read_lines(rules: Convention, text: Str) -> Reading {
   var reading = Reading {}
   lines = tidy_lines(text)
   for index, line in lines {
+    // Reading would have stopped at a comment that may hold a doubling.
     invariant every i in 0..index { not has_early_comment(rules, lines[i]) }
+
+    // A total is never replaced, since nothing can follow it.
     invariant every i in 0..index {
       every digits: Text {
         if states_total(lines[i].text, digits) { reading.total?.digits == digits }
