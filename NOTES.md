@@ -26,9 +26,9 @@ None.
 12. The staff only adds notes to a concert's list, and never changes a chair or a count.
 
 ## Other rules that a user would notice
-- Reading stops at the first entry or line that can't be read. It also stops at the first section
-  that a list leaves out. Otherwise every section that fails its check is reported, each with its first
-  fault.
+- Reading stops at the first entry, or line of a list, that can't be read. It also stops at the first
+  section that a list leaves out. Otherwise every section that fails its check is reported, each with
+  its first fault.
 - A list's line that can't be read is blamed on the section above it, and quoted with its number. That
   includes a heading with no colon, and a misspelled total. A comment that may hold a doubling is only
   reported, by its line's number, if the rest of that line can be read.

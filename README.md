@@ -1,8 +1,8 @@
 # chairs
 
 Expands an orchestra's wind and brass shorthand into a chair list for hiring players, and turns such
-a list back into shorthand. A player who doubles counts once. If anything disagrees or would have to
-be guessed, it names the section and converts nothing.
+a list back into shorthand. It also makes one list for a whole concert. A player who doubles counts
+once. If anything disagrees or would have to be guessed, it names the section and converts nothing.
 
 Build it with `stet build -o tmp/chairs`, and then:
 
@@ -29,8 +29,8 @@ Build it with `stet build -o tmp/chairs`, and then:
     $ tmp/chairs expand -c conventions/standard.txt '4[1.2.3/pic] 2 2 2 - 4 2 3 1'
     chairs: flute: the headcount is 4, but 3 chairs are listed
 
-Both commands read standard input if they're given no shorthand or list. The exit code is 1 for a
-refusal, 2 for a bad command line, convention or file, and 3 if the output couldn't be written. A pipe
+Each command reads standard input if it's given no shorthand, list or programme. The exit code is 1 for
+a refusal, 2 for a bad command line, convention or file, and 3 if the output couldn't be written. A pipe
 that's closed early, as by `| head`, gives 141.
 
 ## The convention
@@ -47,7 +47,8 @@ have several abbreviations, of which the first is the one written, but a word ca
 meaning. Capitals count, so `Tb` and `tb` can differ. A name starts with a letter, and has none of
 `[ ] . / , : = #`, so write a sharp as `F♯` or `F-sharp`.
 
-Here and in a chair list, a `#` at the start of a line, or after a space, starts a comment.
+Here, in a chair list and in a programme, a `#` at the start of a line, or after a space, starts a
+comment.
 
 ## The shorthand
 Write one entry for every section, in order, with spaces between. A dash, with a space on each side,
@@ -87,8 +88,62 @@ a comment still goes unnoticed if it's misspelled, or has no comma before it, as
 `# Ann doubling piccolo`. A comment on a heading, on the total, on a line of its own or in a convention
 is always a remark.
 
+## A concert
+`concert` merges a programme's works into one chair list, which `collapse` accepts like any other:
+
+    $ cat tmp/programme
+    Overture: 2 1 0 0 - 1 0 0 0
+    Dvořák: Carnival: 3[1.2.pic] 1[1/Eh] 0 0 - 1 0 0 0
+    $ tmp/chairs concert -c conventions/standard.txt --staff '2 1 0 0 - 2 0 0 0' tmp/programme
+    # Overture: 4 players
+    # Dvořák: Carnival: 5 players
+    # to hire as extras: 1 player
+
+    flute: 3 players
+      1. flute
+      2. flute
+      3. piccolo
+        # extra
+        # Overture: tacet
+        # Dvořák: Carnival: piccolo
+    oboe: 1 player
+      1. oboe, doubling English horn
+        # staff player also needs English horn
+        # Overture: oboe
+        # Dvořák: Carnival: oboe, doubling English horn
+    clarinet: 0 players
+    bassoon: 0 players
+    horn: 1 player
+      1. horn
+    trumpet: 0 players
+    trombone: 0 players
+    tuba: 0 players
+
+    5 players in all
+
+Each line is a title and the work's shorthand, parted at the last colon. A title can't be empty or the
+same as an earlier one. Capitals count, but runs of spaces and how an accent was typed don't. Write
+`No. 5` and not `#5`, which starts a comment.
+
+**Chairs are matched by place alone,** and nobody is reseated. If the piccolo is the second flute chair
+in one work and the third in another, then both chairs need a piccolo.
+
+A section is as large as in its largest work. A chair has each instrument that it plays in any work, in
+the order first met on that chair, but the section's own goes first if it leads the chair in any work.
+The notes below a chair say what it plays in each work, and are left out if they'd all read the same.
+
+`--staff` is optional, and gives your permanent players. It only adds notes: the number of extras to
+hire, `# extra` on each chair beyond the staff's headcount in its section, and any instruments that the
+staff's chair in that place lacks. Spare staff in one section never fill another.
+
+Any fault refuses the whole concert. One run reports the staff's faults, and then each line's:
+
+    chairs: staff: oboe: the headcount is 3, but 2 chairs are listed
+    chairs: line 2, Concerto: flute: the headcount is 4, but 3 chairs are listed
+    chairs: line 3: "Overture" is already the title of line 1
+
 ## How sure it is
-Both commands read their text into entries, and put those through the same check. This is **proved**,
+Every command reads its text into entries, and puts those through the same check. This is **proved**,
 for every convention and every run that finishes.
 
 The check:
@@ -104,8 +159,8 @@ Reading and printing:
   exactly when its total, if it has one, is the sum of its headcounts. That goes by value, so `06` is 6.
 - No list is accepted if the rule for comments objects to one on a chair's line. That rule objects to
   every comment that ends as a printed doubling does, and to none that has no comma.
-- A conversion prints just the sections that were read, in the layout above. If it's refused, none
-  of it is printed, and the exit code isn't 0.
+- `expand` and `collapse` print just the sections that were read, in the layout above.
+- If any command's input is refused, nothing goes to standard output, and the exit code isn't 0.
 - No name in a convention starts with a digit, or has a mark that shorthand or a list is split at,
   apart from a space.
 - No index or sum in this program's own code can crash it.
@@ -117,7 +172,22 @@ The round trip, from text to text (src/round_trip.stet):
   drop a list's comments. It supposes that this takes only the indents and the line endings off the
   printed text.
 
+A concert, as it's worked out before it's printed:
+- An accepted programme has a work for each line that isn't blank or a comment, in order. Each has its
+  line's title, which no other has, and the chairs that `expand` finds in its shorthand.
+- A section's headcount is its largest in any work. A chair has every instrument that any work gives
+  that place, once, and no other. The section's own is first if it leads the chair in any work.
+- The total is the sum of those headcounts. The extras are the chairs beyond the staff's, counted section
+  by section, and are as many as any one work needs, or more.
+- The instruments that a staff player lacks are just those of the chair that aren't on the staff's chair
+  in that place. The staff changes no headcount, and no chair's instruments.
+
 These are **only tested**:
+- That `concert` prints what it worked out, with the right notes, and the rest of the order of a chair's
+  instruments.
+- That `collapse` accepts a concert's list, and keeps its chairs. It's tried on generated concerts, and
+  with every assigned Unicode character that can start a title, apart from those for private use.
+- That a programme with no fault is accepted, and that a faulty one gets all its messages, in order.
 - What the round trip supposes. It's tried on generated conventions, and with every assigned Unicode
   character in a name, apart from those for private use.
 - That a list is refused if a heading disagrees with the lines below it, or a chair's line is wrong.
@@ -135,5 +205,6 @@ These are **only tested**:
 - The command line, that each command runs the right conversion, reading files, and the exact exit
   codes.
 
-The tests compare both commands with a separate model, on generated conventions and orchestras, with
-right and wrong headcounts. They also try damaged input, 600,000 players and 50,000 sections.
+The tests compare the commands with separate models, on generated conventions, concerts and orchestras,
+the last with right and wrong headcounts. They also try damaged input, 600,000 players, 50,000 sections
+and 50,000 works.
