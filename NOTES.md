@@ -1,7 +1,10 @@
 # Notes
 
 ## Open questions
-None.
+- Is it right that `--brief` leaves some chairs long? `collapse` refuses a chair's line that ends with
+  `# only in Duo for flute, oboe`, since `, oboe` could be a doubling that the comment swallowed (rule 6).
+  But it has to accept every concert's list (rule 11). So just those chairs keep their work notes, though
+  the ticket would shorten them. Their remark could go on a line of its own instead.
 
 ## Rules that must always hold
 1. A player who doubles is counted once, however many instruments they pick up.
@@ -12,7 +15,7 @@ None.
    programme with no works has neither to name.
 5. Going to a chair list and back keeps every player, and leaves each doubling on the same chair.
 6. A comment that's put in just before any comma of a printed chair's line never costs that chair a
-   doubling: the list is refused.
+   doubling: the list is refused. A comma in an `only in` remark is in a comment already.
 7. A comment with no comma, at the end of any line, never changes what's converted.
 8. A list that's otherwise right is accepted exactly when its total, if it has one, equals its number
    of players.
@@ -24,6 +27,9 @@ None.
 11. `collapse` accepts every list that `concert` prints, whatever the titles, and keeps each chair's
     instruments.
 12. The staff only adds notes to a concert's list, and never changes a chair or a count.
+13. An `only in` remark names every work that has that chair, and no other. No chair loses its work notes
+    without getting that remark.
+14. `--brief` never changes a chair, an instrument or a count.
 
 ## Other rules that a user would notice
 - Reading stops at the first entry, or line of a list, that can't be read. It also stops at the first
@@ -55,5 +61,9 @@ None.
 - A programme's line takes its title even if its shorthand is faulty, so a later line can't have it.
 - A fault in the staff is reported along with a programme that has no works. But if the convention or
   the programme can't be read at all, that alone is reported, with exit code 2.
-- `--staff` comes after `concert`, and only once. Its shorthand has no comments, just as `expand`'s.
+- `--staff` and `--brief` come after `concert`, each only once. The staff's shorthand has no comments,
+  just as `expand`'s.
+- To `--brief`, a chair is tacet only in a work that doesn't have it, even if an instrument is called
+  `tacet`.
+- A semicolon in a title is printed as it is in an `only in` remark, so one title can look like two.
 - A title is printed in the list with any control characters that it has. A message escapes them.
