@@ -142,6 +142,16 @@ pub fn Concert.chair(self, at: Int, index: Int) -> Chair {
   Chair { instruments: instruments.keys() }
 }
 
+// Returns the titles of the works that have a chair, if it sits out some other work and is the same
+// in all of these.
+pub fn Concert.only_in(self, at: Int, index: Int) -> List<Text>? {
+  require 0 <= at < @names.size
+
+  parts = @works.filter_map(work => chair_in(work.sections[at], index))
+  if parts.size == @works.size or parts.any(part => part != parts[0]) { return none }
+  @works.filter_map(work => if index < work.sections[at].headcount { work.title } else { none })
+}
+
 // Returns the chair's instruments that the staff player in its place lacks, or none if the chair is
 // an extra's.
 pub fn lacking(staff: Section, index: Int, chair: Chair) -> List<Text>? {

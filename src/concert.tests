@@ -38,3 +38,19 @@ test "the largest headcount takes no memory" {
   expect concert.count_players() == 1 << 56
   expect concert.chair(0, (1 << 56) - 1).instruments == ["flute"]
 }
+
+fn first_flute_only_in(entries: [Str]) -> Text? {
+  with_flutes(entries).only_in(0, 0).map(titles => titles.join("; "))
+}
+
+test "a chair that sits out a work, and is the same in the rest, is only in those" {
+  expect first_flute_only_in(["0", "1[pic]"]) == "No. 1"
+  expect first_flute_only_in(["2", "0", "1[fl]", "0"]) == "No. 0; No. 2"
+}
+
+test "a chair that plays in every work, or differs between two, isn't only in some" {
+  expect first_flute_only_in(["1"]) is none
+  expect first_flute_only_in(["1", "2"]) is none
+  expect first_flute_only_in(["1", "0", "1", "1[pic]"]) is none
+  expect first_flute_only_in(["1[1/pic/afl]", "0", "1[1/afl/pic]"]) is none
+}
