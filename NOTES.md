@@ -61,8 +61,8 @@
 - A programme's line takes its title even if its shorthand is faulty, so a later line can't have it.
 - A fault in the staff is reported along with a programme that has no works. But if the convention or
   the programme can't be read at all, that alone is reported, with exit code 2.
-- `--staff` and `--brief` come after `concert`, each only once. The staff's shorthand has no comments,
-  just as `expand`'s.
+- `--staff` comes after `concert`, and only once. Its shorthand has no comments, just as `expand`'s.
+- `--brief` may be given twice, which is the same as once.
 - To `--brief`, a chair is tacet only in a work that doesn't have it, even if an instrument is called
   `tacet`.
 - A semicolon in a title is printed as it is in an `only in` remark, so one title can look like two.

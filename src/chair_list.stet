@@ -71,7 +71,10 @@ fn write_chair(section: Section, index: Int) -> Text {
   write_numbered(index + 1, section.chair(index))
 }
 
-pub fn write_numbered(number: Int, chair: Chair) -> Text { "  {number}. {describe(chair)}\n" }
+pub fn write_numbered(number: Int, chair: Chair, remark: Text? = none) -> Text {
+  if remark is some(text) { return "  {number}. {describe(chair)}  # {text}\n" }
+  "  {number}. {describe(chair)}\n"
+}
 
 // Returns what follows the last section.
 pub fn write_total(sections: [Section]) -> Text {
@@ -428,7 +431,7 @@ fn read_chair(line: Str) -> WrittenChair? {
 
 // A comment such as "Ann, doubling piccolo" could be a remark, or a name that was put in before the
 // chair's doublings. Each piece that follows a comma is tried, as far as any #.
-fn may_hold_doubling(rules: Convention, comment: Str) -> Bool {
+pub fn may_hold_doubling(rules: Convention, comment: Str) -> Bool {
   claim if not comment.has(',') { not result }
 
   (_, some(rest)) = comment.cut(',') else return false

@@ -10,8 +10,14 @@
 //         # Concerto: piccolo
 //
 //     1 player in all
+//
+// In a brief list, a remark may take the place of a chair's work notes. It's on the chair's line,
+// where `collapse` does look at what a comment says:
+//
+//       1. piccolo  # only in Concerto
 import ./chair_list { describe, players }
 import ./concert { Concert, chair_in }
+import ./convention { Convention }
 import ./seating { Chair, Section, count_players }
 
 // Returns what comes before the first section.
@@ -27,21 +33,39 @@ pub fn write_summary(plan: Concert) -> Text {
 }
 
 // Passes a section to `add` a chair at a time, since a few digits of shorthand can make a long one.
-pub fn write_section<E>(plan: Concert, at: Int, add: fn(Str) fails E) {
+pub fn write_section<E>(
+  rules: Convention,
+  plan: Concert,
+  at: Int,
+  is_brief: Bool,
+  add: fn(Str) fails E,
+) {
   require 0 <= at < plan.names.size
 
   headcount = plan.headcount(at)
   add(chair_list.write_heading(plan.names[at], headcount))
-  for index in 0..headcount { add(write_chair(plan, at, index)) }
+  for index in 0..headcount { add(write_chair(rules, plan, at, index, is_brief)) }
 }
 
-fn write_chair(plan: Concert, at: Int, index: Int) -> Text {
+fn write_chair(rules: Convention, plan: Concert, at: Int, index: Int, is_brief: Bool) -> Text {
   proved require 0 <= at < plan.names.size and 0 <= index < plan.headcount(at)
 
   chair = plan.chair(at, index)
-  var text = chair_list.write_numbered(index + 1, chair)
+  remark = if is_brief { write_remark(rules, plan, at, index) } else { none }
+  var text = chair_list.write_numbered(index + 1, chair, remark)
   if plan.staff is some(staff) { text.add(write_staff_note(staff[at], index, chair)) }
-  text + write_work_notes(plan, at, index)
+  if remark is none { text.add(write_work_notes(plan, at, index)) }
+  text
+}
+
+// Returns none if the chair has to keep its work notes. That includes one whose remark `collapse`
+// would refuse, as it does "only in Duo for flute, oboe".
+fn write_remark(rules: Convention, plan: Concert, at: Int, index: Int) -> Text? {
+  require 0 <= at < plan.names.size
+
+  titles = try plan.only_in(at, index)
+  remark = "only in {titles.join("; ")}"
+  if chair_list.may_hold_doubling(rules, remark) { none } else { remark }
 }
 
 fn write_staff_note(staff: Section, index: Int, chair: Chair) -> Text {

@@ -30,6 +30,7 @@ type Command =
 
 data ConcertOptions {
   staff: Text?,  // the permanent players, so that the list notes what they don't cover
+  brief: Bool,  // shorten a chair's work notes to "only in ..." on its line, where that says it all
 }
 
 Options is cli.Cli { convention as "-c --convention FILE", command as "COMMAND" }
@@ -88,16 +89,18 @@ fn print_section(section: Section) {
   }
 }
 
-fn print_concert(plan: Concert) {
+fn print_concert(rules: Convention, plan: Concert, is_brief: Bool) {
   print(concert_list.write_summary(plan))
-  for at in 0..plan.names.size { print_concert_section(plan, at) }
+  for at in 0..plan.names.size { print_concert_section(rules, plan, at, is_brief) }
   print(chair_list.write_ending(plan.count_players()))
 }
 
-fn print_concert_section(plan: Concert, at: Int) {
+fn print_concert_section(rules: Convention, plan: Concert, at: Int, is_brief: Bool) {
   require 0 <= at < plan.names.size
 
-  io.with_stdout(add => concert_list.write_section(plan, at, text => add(text))) catch cause {
+  io.with_stdout(
+    add => concert_list.write_section(rules, plan, at, is_brief, text => add(text))
+  ) catch cause {
     fail LostOutput { cause }
   }
 }
@@ -118,7 +121,7 @@ fn run(options: Options) {
     :expand(none) => expand(rules, read_input(none).trim_prefix("\u{feff}"))
     :collapse(list) => collapse(rules, read_input(list?.path()))
     :concert(file, given) =>
-      print_concert(concert.read(rules, read_input(file?.path()), given.staff))
+      print_concert(rules, concert.read(rules, read_input(file?.path()), given.staff), given.brief)
   }
 }
 

@@ -799,9 +799,12 @@ test "work notes are compared as they read, even for an instrument called tacet"
   })
 }
 
-fn list_for(plan: Concert) -> Text {
+fn list_for(rules: Convention, plan: Concert, is_brief: Bool = false) -> Text {
   var list = concert_list.write_summary(plan)
-  for at in 0..plan.names.size { concert_list.write_section(plan, at, text => list.add(text)) }
+  for at in 0..plan.names.size {
+    concert_list.write_section(rules, plan, at, is_brief, text => list.add(text))
+  }
+
   list + chair_list.write_ending(plan.count_players())
 }
 
@@ -809,7 +812,7 @@ fn list_for(plan: Concert) -> Text {
 test "whatever a title holds, collapse keeps the chairs of any list that's printed" (title: Text) {
   rules = small()
   plan = concert.read(rules, "{title}: 1[pic] 0 0 0\nEncore: 1 1 0 0", "1 0 0 0") catch _ { return }
-  for at, section in chair_list.read(rules, list_for(plan)) {
+  for at, section in chair_list.read(rules, list_for(rules, plan)) {
     expect section.headcount == plan.headcount(at)
     for index in 0..section.headcount { expect section.chair(index) == plan.chair(at, index) }
   }
@@ -830,6 +833,222 @@ test "collapse accepts a list with any character at the start, middle and end of
 
   plan = concert.read(rules, text)
   expect plan.works.size == text.lines().size > 150_000
-  expect list_of(chair_list.read(rules, list_for(plan)))
+  expect list_of(chair_list.read(rules, list_for(rules, plan)))
     == list_of(shorthand.read(rules, "1[1/pic]"))
+}
+
+test "a brief list shortens a chair that's the same in every work that it plays" with scenarios {
+  text = """
+    Overture: 2 2 - 2
+    Concerto: 3[1.2.pic] 1 - 0
+    Symphony: 3[1.2.3/pic] 2[1.2/Eh] - 3
+
+    """
+  list = """
+    # Overture: 6 players
+    # Concerto: 4 players
+    # Symphony: 8 players
+
+    flute: 3 players
+      1. flute
+      2. flute
+      3. flute, doubling piccolo
+        # Overture: tacet
+        # Concerto: piccolo
+        # Symphony: flute, doubling piccolo
+    oboe: 2 players
+      1. oboe
+      2. oboe, doubling English horn
+        # Overture: oboe
+        # Concerto: tacet
+        # Symphony: oboe, doubling English horn
+    horn: 3 players
+      1. horn  # only in Overture; Symphony
+      2. horn  # only in Overture; Symphony
+      3. horn  # only in Symphony
+
+    8 players in all
+
+    """
+  with_tool(() => {
+    write_file("programme", text)
+    expect run_concert("", "--brief programme") == CommandResult { stdout: list }
+    expect run_concert("", "--brief programme --brief") == CommandResult { stdout: list }
+  })
+}
+
+test "a remark has the titles as they're printed, and goes by a chair's full wording"
+    with scenarios {
+  text = """
+    Wagner:  Prelude : 2[1.pic] 0 - 1[1/Wtb]
+    Air: 1 0 - 0  # after the interval
+    Symphony No. 7, in E: 2[1.piccolo] 0 - 1[horn/Wtb]
+
+    """
+  list = """
+    # Wagner: Prelude: 3 players
+    # Air: 1 player
+    # Symphony No. 7, in E: 3 players
+
+    flute: 2 players
+      1. flute
+      2. piccolo  # only in Wagner: Prelude; Symphony No. 7, in E
+    oboe: 0 players
+    horn: 1 player
+      1. horn, doubling Wagner tuba  # only in Wagner: Prelude; Symphony No. 7, in E
+
+    3 players in all
+
+    """
+  with_tool(() => {
+    expect run_concert(text, "--brief") == CommandResult { stdout: list }
+  })
+}
+
+test "a staff note stays below a shortened chair" with scenarios {
+  text = """
+    Suite: 3[1.2/afl/pic.pic] 1[1/Eh] - 1
+    Encore: 1 1 - 0
+
+    """
+  list = """
+    # Suite: 5 players
+    # Encore: 2 players
+    # to hire as extras: 1 player
+
+    flute: 3 players
+      1. flute
+      2. flute, doubling alto flute, piccolo  # only in Suite
+        # staff player also needs alto flute, piccolo
+      3. piccolo  # only in Suite
+        # extra
+    oboe: 1 player
+      1. oboe, doubling English horn
+        # staff player also needs English horn
+        # Suite: oboe, doubling English horn
+        # Encore: oboe
+    horn: 1 player
+      1. horn  # only in Suite
+
+    5 players in all
+
+    """
+  with_tool(() => {
+    expect run_concert(text, "--staff '2 1 - 1' --brief") == CommandResult { stdout: list }
+    expect run_concert(text, "--brief --staff '2 1 - 1'") == CommandResult { stdout: list }
+  })
+}
+
+test "a chair isn't shortened if its instruments come in another order" with scenarios {
+  text = """
+    A: 2[1/afl/pic.2/afl] 0 - 0
+    B: 0 1[Eh] - 0
+    C: 2[1/pic/afl.2/afl] 0 - 0
+
+    """
+  list = """
+    # A: 2 players
+    # B: 1 player
+    # C: 2 players
+
+    flute: 2 players
+      1. flute, doubling alto flute, piccolo
+        # A: flute, doubling alto flute, piccolo
+        # B: tacet
+        # C: flute, doubling piccolo, alto flute
+      2. flute, doubling alto flute  # only in A; C
+    oboe: 1 player
+      1. English horn  # only in B
+    horn: 0 players
+
+    3 players in all
+
+    """
+  with_tool(() => {
+    expect run_concert(text, "--brief") == CommandResult { stdout: list }
+  })
+}
+
+test "a concert of one work has nothing to shorten" with scenarios {
+  text = """
+    Serenade: 1 1[1/Eh] - 0
+
+    """
+  list = """
+    # Serenade: 2 players
+    # to hire as extras: 1 player
+
+    flute: 1 player
+      1. flute
+    oboe: 1 player
+      1. oboe, doubling English horn
+        # extra
+    horn: 0 players
+
+    2 players in all
+
+    """
+  with_tool(() => {
+    expect run_concert(text, "--brief --staff '1 0 - 0'") == CommandResult { stdout: list }
+  })
+}
+
+test "a brief concert is refused as any other is" with scenarios {
+  with_tool(() => {
+    expect run_concert("Overture: 2 2 - 2\nConcerto: 4[1.2.3/pic] 2 - 0\n", "--brief")
+      == failure(1, ["line 2, Concerto: flute: the headcount is 4, but 3 chairs are listed"])
+  })
+}
+
+test "--brief comes only after concert" with scenarios {
+  (command, input) = each(
+    ("expand -c concert --brief '2 2 - 2'", ""),
+    ("collapse -c concert --brief", hiring_list),
+    ("--brief concert -c concert", "Overture: 2 2 - 2"),
+  )
+  with_tool(() => {
+    write_file("concert", concert_convention)
+    refused = run_command(command, input: input)
+    expect refused.exit_code == 2 and refused.stdout == "" and refused.stderr.contains("--brief")
+  })
+}
+
+test "a remark names just the works that have the chair, even for an instrument called tacet"
+    with scenarios {
+  with_tool(() => {
+    write_file("odd", "sections: tacet")
+    expect run_command("concert -c odd --brief", input: "A: 1\nB: 0").stdout
+      == "# A: 1 player\n# B: 0 players\n\ntacet: 1 player\n  1. tacet  # only in A\n\n1 player in all\n"
+  })
+}
+
+test "a chair keeps its work notes just if collapse would refuse its remark" with scenarios {
+  text = """
+    Duo for flute, oboe: 1 1 - 0
+    Air: 0 1 - 1
+    Fanfare: 0 0 - 1
+
+    """
+  list = """
+    # Duo for flute, oboe: 2 players
+    # Air: 2 players
+    # Fanfare: 1 player
+
+    flute: 1 player
+      1. flute
+        # Duo for flute, oboe: flute
+        # Air: tacet
+        # Fanfare: tacet
+    oboe: 1 player
+      1. oboe  # only in Duo for flute, oboe; Air
+    horn: 1 player
+      1. horn  # only in Air; Fanfare
+
+    3 players in all
+
+    """
+  with_tool(() => {
+    expect run_concert(text, "--brief") == CommandResult { stdout: list }
+    expect run_command("collapse -c concert", input: list) == CommandResult { stdout: "1 1 - 1\n" }
+  })
 }
