@@ -1,6 +1,6 @@
 // A model of concerts, which works out their texts from the ticket's words. It takes each work's
 // chairs from the list that the model of `expand` gives, and uses none of the program's code.
-import ./model { Plan, Plans, Player, Texts, case_of }
+import ./model { Plan, Plans, Player, Texts, case_of, instruments_of }
 
 // Titles are made of these, which include the words and marks of a list's own lines.
 pub table TitleWord | printed: Str        | typed: Str {
@@ -12,6 +12,9 @@ pub table TitleWord | printed: Str        | typed: Str {
   chair             | "1. a, doubling A"  | "1. a,  doubling A"
   total             | "3 players in all"  | "3 players in all"
   extras            | "to hire as extras" | "to hire as extras"
+  scoring           | "for A, a"          | "for A,\u{a0}a"
+  numbered          | "for a,é#2"         | "for a,e\u{301}#2"
+  semicolon         | "a; A"              | "a; A"
 }
 
 type TitleWords = List<TitleWord> where 1 <= it.size <= 3
@@ -63,7 +66,21 @@ fn merged(own: Str, chairs: [Text]) -> List<Text> {
 
 fn players(count: Int) -> Text { count.with_noun("player") }
 
-pub fn concert_of(plans: Plans, works: WorkPlans, staff_teams: Teams?) -> ConcertCase {
+// Whether `collapse` refuses this comment on a chair's line, by the rule in README.md.
+fn is_refused(plans: Plans, comment: Str) -> Bool {
+  words = instruments_of(plans).flat_map(known => known.words.map(word => word.printed))
+  comment.split(',').list()[1..].any(piece => {
+    phrase = piece.cut('#').0.trim()
+    words.any(word => phrase == word or phrase == "doubling {word}")
+  })
+}
+
+pub fn concert_of(
+  plans: Plans,
+  works: WorkPlans,
+  staff_teams: Teams?,
+  is_brief: Bool,
+) -> ConcertCase {
   staff_texts = staff_teams.map(teams => texts_of(plans, teams))
   staff = staff_texts.map(parts_of)
   var case = ConcertCase { staff: staff_texts?.typed }, pieces = List<Piece>(), top = ""
@@ -91,9 +108,15 @@ pub fn concert_of(plans: Plans, works: WorkPlans, staff_teams: Teams?) -> Concer
       if chairs.is_empty() { break }
       names = merged(first.name, chairs)
       doublings = if names.size > 1 { ", doubling {names[1..].join(", ")}" } else { "" }
-      line = "  {index + 1}. {names[0]}{doublings}\n"
-      chair_lines.push(line)
-      noted.add(line)
+      line = "  {index + 1}. {names[0]}{doublings}"
+      chair_lines.push("{line}\n")
+      playing = pieces.filter(piece => index < piece.parts[at].chairs.size)
+      remark = "# only in {playing.map(piece => piece.title).join("; ")}"
+      is_short = is_brief
+        and playing.size < pieces.size
+        and Set.of(chairs).size == 1
+        and not is_refused(plans, remark)
+      noted.add(if is_short { "{line}  {remark}\n" } else { "{line}\n" })
       total += 1
       if staff is some(ours) {
         if ours[at].chairs.get(index) is some(held) {
@@ -108,7 +131,7 @@ pub fn concert_of(plans: Plans, works: WorkPlans, staff_teams: Teams?) -> Concer
       }
 
       notes = pieces.map(piece => piece.parts[at].chairs.get(index) else "tacet")
-      if Set.of(notes).size == 1 { continue }
+      if is_short or Set.of(notes).size == 1 { continue }
       for i, piece in pieces { noted.add("    # {piece.title}: {notes[i]}\n") }
     }
 

@@ -779,15 +779,18 @@ test "under any convention, a concert's list is as the model says, and collapse 
   staff: Teams?,
 ) with scenarios {
   house = case_of(plans, with_miscounts: false).convention
-  case = concert_of(plans, works, staff)
-  option = case.staff.map(text => "--staff \"{text}\"") else ""
   with_tool(() => {
     write_file("own", house)
-    expect run_command("concert -c own {option}", input: case.programme)
-      == CommandResult { stdout: case.list }
-    collapsed = run_command("collapse -c own", input: case.list).stdout
-    expect run_command("expand -c own", input: collapsed)
-      == CommandResult { stdout: case.bare_list }
+    for is_brief in [false, true] {
+      case = concert_of(plans, works, staff, is_brief)
+      var options = case.staff.map(text => "--staff \"{text}\"") else ""
+      if is_brief { options.add(" --brief") }
+      expect run_command("concert -c own {options}", input: case.programme)
+        == CommandResult { stdout: case.list }
+      collapsed = run_command("collapse -c own", input: case.list).stdout
+      expect run_command("expand -c own", input: collapsed)
+        == CommandResult { stdout: case.bare_list }
+    }
   })
 }
 
@@ -1051,4 +1054,55 @@ test "a chair keeps its work notes just if collapse would refuse its remark" wit
     expect run_concert(text, "--brief") == CommandResult { stdout: list }
     expect run_command("collapse -c concert", input: list) == CommandResult { stdout: "1 1 - 1\n" }
   })
+}
+
+// Returns a brief list in which the flute plays only in one work, or none if the title would
+// end its line or start a comment.
+fn brief_solo_list(rules: Convention, title: Str) -> Text? {
+  line = "{title}: 1[1/pic]"
+  if convention.tidy_lines(line) != [convention.Line { text: convention.tidy(line) }] {
+    return none
+  }
+
+  list_for(rules, concert.read(rules, "{line}\nInterval: 0"), is_brief: true)
+}
+
+fn solo_rules() -> Convention { convention.parse("sections: flute\npic = piccolo") }
+
+const solo_list = "flute: 1 player\n  1. flute, doubling piccolo\n\n1 player in all\n"
+
+test "whatever follows a comma in a title, a chair is shortened just if collapse accepts that" (
+  start: Text,
+  pieces: Pieces,
+) {
+  rules = solo_rules()
+  known = [instrument(["flute"]), instrument(["piccolo", "pic"])]
+  title = "Air{start}" + pieces.map(piece => piece.text(known)).join("")
+  list = brief_solo_list(rules, title) else return
+  expect list_of(chair_list.read(rules, list)) == solo_list
+
+  printed = list.lines()[0].trim_prefix("# ").trim_suffix(": 1 player")
+  shortened = solo_list.replace("piccolo\n", "piccolo  # only in {printed}\n")
+  if list.ends_with(shortened) { return }
+  expect chair_list.read(rules, shortened) fails Refusal {
+    section: "flute",
+    reason: early_comment_reason(2),
+  }
+
+  expect list.contains("    # {printed}: flute, doubling piccolo\n    # Interval: tacet\n")
+}
+
+test "collapse accepts a brief list with any character around an instrument in a title" {
+  set_time_limit(120s)
+  rules = solo_rules()
+  var tried = 0
+  for code in 0..=0x10ffff {
+    char = Char.of(u32(code)) else continue
+    if unicode.category(char) is :unassigned | :private_use { continue }
+    list = brief_solo_list(rules, "{char}Air,{char}pic{char}") else continue
+    expect list_of(chair_list.read(rules, list)) == solo_list
+    tried += 1
+  }
+
+  expect tried > 150_000
 }
