@@ -14,6 +14,10 @@ pub type Concert {
   // Every work has the same sections, in the same order, and so does the staff.
   claim every work in @works { work.sections.map(section => section.name) == @names }
   claim if @staff is some(staff) { staff.map(section => section.name) == @names }
+  // A title names just one work.
+  claim every i in 0..@works.size {
+    every j in 0..i { @works[i].title != @works[j].title }
+  }
 
 // Reports the staff's faults and then the programme's, all in one run.
 pub fn read(rules: Convention, text: Str, staff_text: Text? = none) -> Concert fails Faults {
@@ -145,7 +149,24 @@ pub fn Concert.chair(self, at: Int, index: Int) -> Chair {
 // Returns the titles of the works that have a chair, if it sits out some other work and is the same
 // in all of these.
 pub fn Concert.only_in(self, at: Int, index: Int) -> List<Text>? {
-  require 0 <= at < @names.size
+  require 0 <= at < @names.size and index >= 0
+
+  spec playing = @works.filter(work => index < work.sections[at].headcount)
+  claim (result is not none)
+    == ((any work in @works { work.sections[at].headcount <= index }) and every one in playing {
+      every other in playing {
+        one.sections[at].chair(index) == other.sections[at].chair(index)
+      }
+    })
+
+  claim if result is some(titles) { titles == playing.map(work => work.title) }
+
+  // Nobody is called for a work that they sit out, or misses one that they play.
+  claim if result is some(titles) {
+    every work in @works {
+      titles.has(work.title) == (index < work.sections[at].headcount)
+    }
+  }
 
   parts = @works.filter_map(work => chair_in(work.sections[at], index))
   if parts.size == @works.size or parts.any(part => part != parts[0]) { return none }

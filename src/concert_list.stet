@@ -50,6 +50,20 @@ pub fn write_section<E>(
 fn write_chair(rules: Convention, plan: Concert, at: Int, index: Int, is_brief: Bool) -> Text {
   proved require 0 <= at < plan.names.size and 0 <= index < plan.headcount(at)
 
+  // A chair has its work notes or else its remark, and --brief changes nothing more.
+  spec line = "  " + signed_decimal(index + 1) + ". " + describe(plan.chair(at, index))
+  spec staff_note = if plan.staff is some(staff) {
+    write_staff_note(staff[at], index, plan.chair(at, index))
+  } else {
+    ""
+  }
+
+  claim if is_brief and write_remark(rules, plan, at, index) is some(remark) {
+    result == line + "  # " + remark + "\n" + staff_note
+  } else {
+    result == line + "\n" + staff_note + write_work_notes(plan, at, index)
+  }
+
   chair = plan.chair(at, index)
   remark = if is_brief { write_remark(rules, plan, at, index) } else { none }
   var text = chair_list.write_numbered(index + 1, chair, remark)
@@ -61,7 +75,19 @@ fn write_chair(rules: Convention, plan: Concert, at: Int, index: Int, is_brief: 
 // Returns none if the chair has to keep its work notes. That includes one whose remark `collapse`
 // would refuse, as it does "only in Duo for flute, oboe".
 fn write_remark(rules: Convention, plan: Concert, at: Int, index: Int) -> Text? {
-  require 0 <= at < plan.names.size
+  require 0 <= at < plan.names.size and index >= 0
+
+  claim if plan.only_in(at, index) is some(titles) {
+    if result is some(remark) {
+      remark == "only in " + titles.join("; ")
+    } else {
+      chair_list.may_hold_doubling(rules, "only in {titles.join("; ")}")
+    }
+  } else {
+    result is none
+  }
+
+  claim if result is some(remark) { not chair_list.may_hold_doubling(rules, remark) }
 
   titles = try plan.only_in(at, index)
   remark = "only in {titles.join("; ")}"
