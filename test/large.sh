@@ -63,3 +63,17 @@ test "$(grep '^  1\. ' list | tr , '\n' | wc -l)" -eq 50000
 # A concert of one work is that work's own list, here with 50,000 sections.
 { printf 'Only: '; cat shorthand; } | "$PROGRAM" concert -c wide | tail -n +3 > list
 "$PROGRAM" expand -c wide < shorthand | cmp - list
+
+# A brief list of 600,000 players, which has the same chairs as the full one.
+printf 'Winds: 300000 0\nReeds, in E: 2[1.pic] 300000\n' > programme
+"$PROGRAM" concert -c house --brief programme > list
+test "$(grep -c '\. flute  # only in Winds$' list)" = 299998
+test "$(grep -c '\. oboe  # only in Reeds, in E$' list)" = 300000
+"$PROGRAM" collapse -c house list > back
+"$PROGRAM" concert -c house programme | "$PROGRAM" collapse -c house | cmp - back
+
+# A remark that names 50,000 works, each with a comma in its title.
+awk 'BEGIN { print "Interval: 0 0"; for (i = 1; i <= 50000; i++) printf "No. %d, in E: 1 0\n", i }' > programme
+"$PROGRAM" concert -c house --brief programme > list
+test "$(grep '^  1\. flute  # only in ' list | tr ';' '\n' | wc -l)" -eq 50000
+test "$("$PROGRAM" collapse -c house list)" = '1 0'
