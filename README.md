@@ -142,6 +142,44 @@ Any fault refuses the whole concert. One run reports the staff's faults, and the
     chairs: line 2, Concerto: flute: the headcount is 4, but 3 chairs are listed
     chairs: line 3: "Overture" is already the title of line 1
 
+### A brief list
+`--brief` shortens each chair that's tacet in at least one work, and is worded the same in all the
+others. Its work notes go, and its own line names the works that it plays:
+
+    $ cat tmp/programme
+    Overture: 2 1 0 0 - 1 0 0 0
+    Concerto: 2[1.pic] 0 0 0 - 0 0 0 0
+    Symphony No. 7, in E: 1 1 0 0 - 2[1.2/Wtb] 0 0 0
+    $ tmp/chairs concert -c conventions/standard.txt --brief --staff '2[1.2/pic] 1 0 0 - 1 0 0 0' tmp/programme
+    # Overture: 4 players
+    # Concerto: 2 players
+    # Symphony No. 7, in E: 4 players
+    # to hire as extras: 1 player
+
+    flute: 2 players
+      1. flute
+      2. flute, doubling piccolo
+        # Overture: flute
+        # Concerto: piccolo
+        # Symphony No. 7, in E: tacet
+    oboe: 1 player
+      1. oboe  # only in Overture; Symphony No. 7, in E
+    clarinet: 0 players
+    bassoon: 0 players
+    horn: 2 players
+      1. horn  # only in Overture; Symphony No. 7, in E
+      2. horn, doubling Wagner tuba  # only in Symphony No. 7, in E
+        # extra
+    trumpet: 0 players
+    trombone: 0 players
+    tuba: 0 players
+
+    5 players in all
+
+There's one exception, so that `collapse` accepts every list. A chair keeps its work notes if the rule
+for comments would take its remark for a doubling, as it would `# only in Duo for flute, oboe`. To have
+that chair shortened, reword the title, as in `Duo for flute and oboe`.
+
 ## How sure it is
 Every command reads its text into entries, and puts those through the same check. This is **proved**,
 for every convention and every run that finishes.
@@ -182,11 +220,19 @@ A concert, as it's worked out before it's printed:
 - The instruments that a staff player lacks are just those of the chair that aren't on the staff's chair
   in that place. The staff changes no headcount, and no chair's instruments.
 
+A chair of a brief list, as it's written before it's printed:
+- It gets an `only in` remark exactly when it sits out a work, has the same instruments in the same
+  order in all the others, and the rule for comments doesn't object to the remark.
+- The remark has the title of every work that has the chair, in the programme's order, and no other.
+- The remark takes the place of the work notes, and the rest of the chair's text stays the same. A chair
+  with no remark is written just as it is without `--brief`.
+
 These are **only tested**:
 - That `concert` prints what it worked out, with the right notes, and the rest of the order of a chair's
-  instruments.
-- That `collapse` accepts a concert's list, and keeps its chairs. It's tried on generated concerts, and
-  with every assigned Unicode character that can start a title, apart from those for private use.
+  instruments. That includes that `--brief` leaves the top lines, the headings and the total alone.
+- That `collapse` accepts a concert's list, brief or not, and keeps its chairs. It's tried on generated
+  concerts, and with every assigned Unicode character that can start a title, apart from those for
+  private use.
 - That a programme with no fault is accepted, and that a faulty one gets all its messages, in order.
 - What the round trip supposes. It's tried on generated conventions, and with every assigned Unicode
   character in a name, apart from those for private use.
