@@ -84,9 +84,9 @@ the end of the line. It refuses the list if any such piece is, as a whole, the n
 an instrument in the convention, with or without `doubling` before it.
 
 Every other comment is a remark, such as `# Lee, Ann` or `# Ann, doubling fee agreed`. So a doubling in
-a comment still goes unnoticed if it's misspelled, or has no comma before it, as in `# piccolo` and
-`# Ann doubling piccolo`. A comment on a heading, on the total, on a line of its own or in a convention
-is always a remark.
+a comment still goes unnoticed if it's misspelled, has no comma before it, or has other words after it,
+as in `# piccolo`, `# Ann doubling piccolo` and `# Ann, doubling piccolo (confirmed)`. A comment on a
+heading, on the total, on a line of its own or in a convention is always a remark.
 
 ## A concert
 `concert` merges a programme's works into one chair list, which `collapse` accepts like any other:
@@ -181,8 +181,12 @@ for comments would take its remark for a doubling, as it would `# only in Duo fo
 that chair shortened, reword the title, as in `Duo for flute and oboe`.
 
 ## How sure it is
-Every command reads its text into entries, and puts those through the same check. This is **proved**,
-for every convention and every run that finishes.
+Every command first tidies its text. That evens out spaces and accents, and splits a list or a programme
+into lines and their comments. It then reads an entry for each section, which is a headcount and any
+chairs, and puts the entries through the same check.
+
+The rules below are **proved**, for every convention and every run that finishes. They start from the
+tidied text. That tidying loses no line, and finds each comment in the right place, is only tested.
 
 The check:
 - An entry is accepted exactly when any chairs that it lists match its headcount, and each has the
@@ -195,20 +199,18 @@ Reading and printing:
 - Accepted shorthand, or an accepted list, gives each section of the convention once, in its order.
 - A list whose lines can be read, and whose sections are all there and pass the check, is accepted
   exactly when its total, if it has one, is the sum of its headcounts. That goes by value, so `06` is 6.
-- No list is accepted if the rule for comments objects to one on a chair's line. That rule objects to
-  every comment that ends as a printed doubling does, and to none that has no comma.
+- A list is refused if a chair's comment ends as a printed doubling does, such as `, doubling piccolo`
+  or `, piccolo`. A comment with no comma is never taken for a doubling.
 - `expand` and `collapse` print just the sections that were read, in the layout above.
 - If any command's input is refused, nothing goes to standard output, and the exit code isn't 0.
-- No name in a convention starts with a digit, or has a mark that shorthand or a list is split at,
-  apart from a space.
+- No name in a convention starts with a digit, or has any of `[ ] . / , : #`.
 - No index or sum in this program's own code can crash it.
 
-The round trip, from text to text (src/round_trip.stet):
+The round trip, from text to text, under one convention (src/round_trip.stet):
 - Any list that `expand` prints is accepted by `collapse`, and any shorthand that `collapse` prints is
   accepted by `expand`. Each reads back with the same players, and the same instruments on each chair.
-- **That proof supposes one thing.** The readers first even out spaces, accents and line breaks, and
-  drop a list's comments. It supposes that this takes only the indents and the line endings off the
-  printed text.
+- **That proof supposes one thing:** that tidying the printed text takes off only its indents and line
+  endings.
 
 A concert, as it's worked out before it's printed:
 - An accepted programme has a work for each line that isn't blank or a comment, in order. Each has its
@@ -216,20 +218,21 @@ A concert, as it's worked out before it's printed:
 - A section's headcount is its largest in any work. A chair has every instrument that any work gives
   that place, once, and no other. The section's own is first if it leads the chair in any work.
 - The total is the sum of those headcounts. The extras are the chairs beyond the staff's, counted section
-  by section, and are as many as any one work needs, or more.
+  by section, so there are enough for every work.
 - The instruments that a staff player lacks are just those of the chair that aren't on the staff's chair
   in that place. The staff changes no headcount, and no chair's instruments.
 
 A chair of a brief list, as it's written before it's printed:
 - It gets an `only in` remark exactly when it sits out a work, has the same instruments in the same
-  order in all the others, and the rule for comments doesn't object to the remark.
+  order in all the others, and `collapse` wouldn't take the remark for a doubling.
 - The remark has the title of every work that has the chair, in the programme's order, and no other.
 - The remark takes the place of the work notes, and the rest of the chair's text stays the same. A chair
   with no remark is written just as it is without `--brief`.
 
 These are **only tested**:
-- That `concert` prints what it worked out, with the right notes, and the rest of the order of a chair's
-  instruments. That includes that `--brief` leaves the top lines, the headings and the total alone.
+- That `concert` prints what it worked out, with the right work notes and staff notes, and that `--brief`
+  leaves the top lines, the headings and the total alone.
+- That a concert's chair has its other instruments in the order first met.
 - That `collapse` accepts a concert's list, brief or not, and keeps its chairs. It's tried on generated
   concerts, and with every assigned Unicode character that can start a title, apart from those for
   private use.
@@ -243,8 +246,9 @@ These are **only tested**:
 - That text in any spelling but the printed one is read as it was meant, or else refused. That covers
   extra spaces, comments, line endings, a list in another order, a missing or extra entry, and marks
   such as `*3`.
-- That a line is parted from its comment in the right place, and the rest of the rule for comments:
-  a piece in the middle or in another spelling, and a remark that has a comma.
+- That a doubling is noticed in the middle of a comment, or with other spacing.
+- That a harmless comma isn't taken for a doubling. So `collapse` accepts `# Lee, Ann`, and `--brief`
+  shortens a chair that's only in `Symphony No. 7, in E`.
 - That the right section is blamed for text that can't be read, and that each refusal gets from the
   check to standard error, in the right words.
 - That `collapse` chooses the standard spelling, such as `2` for `2[1.2]`.
