@@ -53,3 +53,53 @@ Each of these was seen. They follow the rules as written, but could hurt a user.
 Two more gaps are still there, which the owner has already accepted. A list that's cut off at `1. tuba`
 loses that chair's doubling, and two abbreviations that differ by a zero-width space can mean different
 instruments.
+
+## 2027-01-06, at db8af1f (a second look at the same code)
+No new bug was found. The code hasn't changed, so the bug above is still open, and it's wider than was
+reported. The examples use conventions/standard.txt.
+
+### What was tried
+- 30,000 randomly damaged shorthands and lists, against a separate reader. They had stray punctuation,
+  comments and Unicode spaces, and entries or lines that were dropped, moved or repeated. Both accepted
+  the same 5,003, with the same answers, and refused the rest.
+- About 25 odd conventions: chained and reversed abbreviations, one pasted twice, and names in Persian,
+  Hebrew, Hindi and Chinese. A convention and a programme were cut off at every character.
+- Numbers around 2^32, 2^56 and 2^64, odd options, and one kind of file given in place of another.
+- A terminal, slow non-blocking pipes, a closed input, and file names and arguments that aren't UTF-8.
+- 20,000 works of about 80 players, 3,000 works of up to 3,000, two million entries, and a title with
+  400,000 accents, each in under a second.
+
+### More on the bug above: other invisible characters hide a `#` too
+Text that's pasted from elsewhere can bring a zero-width space, with no joining of files:
+
+    printf 'Overture: 2 2 2 2 - 2 2 0 0\n\342\200\213# Fanfare: 0 0 0 0 - 4 3 3 1\n' |
+      tmp/main concert -c conventions/standard.txt --staff '2 2 2 2 - 2 2 0 0'
+
+- **The right answer** is 12 players and no extras, or else a refusal of line 2, which looks just like a
+  comment. The owner allowed invisible characters in a name, but said nothing of one before a `#`.
+- **The program** prints `# to hire as extras: 7 players` and `19 players in all`, with exit code 0.
+- A left-to-right mark (U+200E) and a word joiner (U+2060) also turn the comment into a work.
+
+### For the owner to decide
+Each of these was seen. They follow the rules as written, but could hurt a user. The numbers go on from
+the list above.
+
+8. **Gap 1 has two more forms,** both with exit code 0.
+   `Firebird: 4 4 4 4 - 4 3 3 1, or the suite: 2 2 2 2 - 4 2 3 1` takes the suite's 18 players, and never
+   reads the 27. And if the first of two joined files ends in a comment, as in
+   `Overture: 2 2 2 2 - 2 2 0 0 # first halfSymphony: 3 3 3 3 - 4 3 3 1`, the symphony leaves no trace.
+   Refusing a title that holds shorthand would catch only the first of these.
+9. **A convention that's cut short can change an instrument.** If it ends at `pictp = piccolo`, for
+   `pictp = piccolo trumpet`, the trumpets' `2[1.2/pictp]` is still accepted, and now means a piccolo. A
+   programme that's cut at a line's end, or before its last brackets, is accepted too. README.md warns
+   only of a list that's cut short. Should it warn of these?
+10. **A near miss in a convention makes a second instrument.** Change the section to `Flute` or `flutes`,
+    and leave `fl = flute`. Then `1[1/fl]` gives `Flute, doubling flute`, and a staff flautist can get
+    `# staff player also needs flute`. Likewise, with NOTES.md's `pic2 = piccolo 2`, a staff piccolo player
+    `also needs piccolo 2`. Should full names that differ only in capitals be refused?
+11. **An extra can be hired while the staff's specialist sits out.** With a euphonium among the trombones
+    in one work and the tubas in another, the list has two players. A staff euphonium in the tubas still
+    leaves one extra to hire. The concert's ticket asks for that, but a note might save a fee.
+12. **Two refusals point the wrong way.** A form feed on a line of its own counts as two lines, so a fault
+    on the file's third line is reported as `line 4`. And `Symphony #5: 2 2 2 2 - 2 2 0 0` gets `expected a
+    title, a colon and the work's shorthand`, which it seems to have, with no word of the `#`.
