@@ -1106,3 +1106,13 @@ test "collapse accepts a brief list with any character around an instrument in a
 
   expect tried > 150_000
 }
+
+const two_works = "the title holds shorthand, but each work needs a line of its own"
+
+test "two works on one line are refused" with scenarios {
+  firebird = "Stravinsky: Firebird: 4[1.2.3/pic] 2 [1.English horn] 4, or the suite: 2 2 - 4"
+  with_tool(() => {
+    expect run_concert("Symphony: 3 3 - 4Encore: 1 0 - 0\n") == failure(1, ["line 1: {two_works}"])
+    expect run_concert("Overture: 2 2 - 2\n{firebird}\n") == failure(1, ["line 2: {two_works}"])
+  })
+}
