@@ -37,6 +37,13 @@ fn texts_of(plans: Plans, teams: Teams) -> Texts {
   case_of(seated, with_miscounts: false).texts
 }
 
+// A work's line, with no comment. Its shorthand is as typed, or else in the standard spelling.
+pub fn line_of(plans: Plans, work: WorkPlan, is_standard: Bool) -> Text {
+  texts = texts_of(plans, work.teams)
+  title = work.title.map(word => word.typed).join(" ")
+  if is_standard { "{title}: {texts.collapsed.trim()}" } else { "{title} :{texts.typed}" }
+}
+
 fn parts_of(texts: Texts) -> List<Part> {
   var parts = List<Part>()
   for line in texts.listed.lines() {

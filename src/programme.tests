@@ -1,3 +1,5 @@
+import ./concert_model { WorkPlan, line_of }
+import ./model { Plans, case_of }
 import ./samples { small }
 
 fn titles(text: Str) -> List<Text> { read(small(), text).map(work => work.title) }
@@ -57,4 +59,26 @@ test "every line's faults are reported, and a line with a bad title gets just on
 test "a programme needs a work" {
   expect faults(each("", "\n \n", "# Overture: 2 2 - 2 0\n")) == ["the programme has no works"]
   expect faults("Interval") == ["line 1: expected a title, a colon and the work's shorthand"]
+}
+
+const two_works = "the title holds shorthand, but each work needs a line of its own"
+
+// Whatever the second line starts with comes straight after the first's last entry.
+test "under any convention, two works' lines that are run together are refused" (
+  plans: Plans,
+  first: WorkPlan,
+  second: WorkPlan,
+  is_standard: Bool,
+) {
+  rules = convention.parse(case_of(plans, with_miscounts: false).convention)
+  line = line_of(plans, first, is_standard)
+  next = line_of(plans, second, is_standard)
+  for (dash, bracket) in [("-", "["), ("--", " ["), ("–", "\t[ "), ("—", "[")] {
+    spelled = line.replace(" - ", " {dash} ").replace("[", bracket)
+    for start in ["", " ", "\u{feff}", "\u{301}", "1812 ", "[", "]", ":", "- ", "/"] {
+      expect read(rules, "{spelled}{start}{next}") fails Faults {
+        messages: ["line 1: {two_works}"],
+      }
+    }
+  }
 }
