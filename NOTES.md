@@ -30,6 +30,7 @@
 13. An `only in` remark names every work that has that chair, and no other. No chair loses its work notes
     without getting that remark.
 14. `--brief` never changes a chair, an instrument or a count.
+15. Two good works' lines that are run together, the first with no comment, are always refused.
 
 ## Other rules that a user would notice
 - Reading stops at the first entry, or line of a list, that can't be read. It also stops at the first
@@ -59,6 +60,8 @@
 - Comments in a list aren't kept in the shorthand.
 - A headcount has no limit but the machine's count, 2^56.
 - A programme's line takes its title even if its shorthand is faulty, so a later line can't have it.
+- When a title is searched for shorthand, a dash may part any two headcounts, even within a group.
+  Brackets may have a space before them, and end at the first `]`.
 - A fault in the staff is reported along with a programme that has no works. But if the convention or
   the programme can't be read at all, that alone is reported, with exit code 2.
 - `--staff` comes after `concert`, and only once. Its shorthand has no comments, just as `expand`'s.

@@ -125,6 +125,16 @@ Each line is a title and the work's shorthand, parted at the last colon. A title
 same as an earlier one. Capitals count, but runs of spaces and how an accent was typed don't. Write
 `No. 5` and not `#5`, which starts a comment.
 
+Each work needs a line of its own. So a title is refused if any colon in it is followed at once, spaces
+aside, by a headcount for each of the convention's sections, as in
+`Firebird: 4 4 4 4 - 4 3 3 1, or the suite: 2 2 2 2 - 4 2 3 1`. The headcounts are parted by spaces, or
+by a dash between spaces, and each may have brackets. What's in the brackets, and what follows the last
+headcount, make no difference. `Tchaikovsky: 1812 Overture` is a good title, unless the convention has
+just one section.
+
+Two slips can still go unnoticed. A work that's joined on to the end of a comment is part of that
+comment. And a convention or a programme that's cut short may still be accepted.
+
 **Chairs are matched by place alone,** and nobody is reseated. If the piccolo is the second flute chair
 in one work and the third in another, then both chairs need a piccolo.
 

@@ -29,8 +29,33 @@ pub type WorkPlans = List<WorkPlan> where 1 <= it.size <= 4
 data Part { name: Text, chairs: List<Text> = [] }
 data Piece { title: Text, parts: List<Part> }
 
-// `bare_list` is the list without its notes.
-pub data ConcertCase { programme: Text = "", staff: Text?, list: Text = "", bare_list: Text = "" }
+// `bare_list` is the list without its notes. No list is printed if there are refusals.
+pub data ConcertCase {
+  programme: Text = "",
+  staff: Text?,
+  list: Text = "",
+  bare_list: Text = "",
+  refusals: List<Text> = [],
+}
+
+pub const two_works = "the title holds shorthand, but each work needs a line of its own"
+
+// Whether a title, as it would be printed, has a colon and then this many headcounts.
+pub fn holds_shorthand(title: Str, sections: Int) -> Bool {
+  (_, some(rest)) = title.cut(':') else return false
+  starts_with_headcounts(rest.trim(), sections) or holds_shorthand(rest, sections)
+}
+
+fn starts_with_headcounts(text: Str, count: Int) -> Bool {
+  digits = text.bytes.find_where(byte => byte is not '0'..='9') else text.size
+  if digits == 0 { return false }
+  if count == 1 { return true }
+  var rest = text[digits..]
+  if rest.starts_with("[") or rest.starts_with(" [") { rest = rest.cut(']').1 else return false }
+  [" ", " - ", " -- ", " – ", " — "].any(gap => {
+    rest.strip_prefix(gap) is some(next) and starts_with_headcounts(next, count - 1)
+  })
+}
 
 fn texts_of(plans: Plans, teams: Teams) -> Texts {
   seated = List.filled_by(plans.size, i => Plan { ..plans[i], team: teams[i % teams.size] })
@@ -103,6 +128,10 @@ pub fn concert_of(
     case.programme.add(" {typed} : {texts.typed} # parts: hired\n\n")
     parts = parts_of(texts)
     top.add("# {title}: {players(parts.sum(part => part.chairs.size))}\n")
+    if holds_shorthand(title, parts.size) {
+      case.refusals.push("line {2 * pieces.size + 1}: {two_works}")
+    }
+
     pieces.push(Piece { title, parts })
   }
 

@@ -38,6 +38,8 @@ pub fn Convention.sections(self) -> List<Text> {
   @groups.keys()
 }
 
+pub fn Convention.count_sections(self) -> Size { @groups.size }
+
 pub fn Convention.has_section(self, name: Str) -> Bool { @groups.has(name) }
 
 // Returns true if a dash belongs between these two neighboring sections.

@@ -1,7 +1,7 @@
 // These tests run the real main on a simulated machine.
 import unicode
 import server/scenarios { CommandResult, run_command, start_command, write_file }
-import ./concert_model { Teams, WorkPlans, concert_of }
+import ./concert_model { Teams, WorkPlans, concert_of, holds_shorthand, two_works }
 import ./model { Piece, Plans, Player, case_of, instrument, instruments_of, section_texts }
 import ./samples { small, small_convention }
 
@@ -785,8 +785,13 @@ test "under any convention, a concert's list is as the model says, and collapse 
       case = concert_of(plans, works, staff, is_brief)
       var options = case.staff.map(text => "--staff \"{text}\"") else ""
       if is_brief { options.add(" --brief") }
-      expect run_command("concert -c own {options}", input: case.programme)
-        == CommandResult { stdout: case.list }
+      answer = run_command("concert -c own {options}", input: case.programme)
+      if not case.refusals.is_empty() {
+        expect answer == failure(1, case.refusals.map(message => message[..]))
+        continue
+      }
+
+      expect answer == CommandResult { stdout: case.list }
       collapsed = run_command("collapse -c own", input: case.list).stdout
       expect run_command("expand -c own", input: collapsed)
         == CommandResult { stdout: case.bare_list }
@@ -831,7 +836,7 @@ test "collapse accepts a list with any character at the start, middle and end of
 
     // These would end the programme's line, or start its comment.
     if char == '#' or LineEnd.all.any(end => end.text == "{char}") { continue }
-    text.add("{char}{code}. {char}flute, doubling piccolo{char}: 1[pic]\n")
+    text.add("{char}No. {code}. {char}flute, doubling piccolo{char}: 1[pic]\n")
   }
 
   plan = concert.read(rules, text)
@@ -1057,10 +1062,15 @@ test "a chair keeps its work notes just if collapse would refuse its remark" wit
 }
 
 // Returns a brief list in which the flute plays only in one work, or none if the title would
-// end its line or start a comment.
+// end its line or start a comment, or is rightly refused.
 fn brief_solo_list(rules: Convention, title: Str) -> Text? {
   line = "{title}: 1[1/pic]"
   if convention.tidy_lines(line) != [convention.Line { text: convention.tidy(line) }] {
+    return none
+  }
+
+  if holds_shorthand(convention.tidy(title), 1) {
+    expect concert.read(rules, line) fails Faults { messages: ["line 1: {two_works}"] }
     return none
   }
 
@@ -1107,12 +1117,32 @@ test "collapse accepts a brief list with any character around an instrument in a
   expect tried > 150_000
 }
 
-const two_works = "the title holds shorthand, but each work needs a line of its own"
-
 test "two works on one line are refused" with scenarios {
   firebird = "Stravinsky: Firebird: 4[1.2.3/pic] 2 [1.English horn] 4, or the suite: 2 2 - 4"
   with_tool(() => {
     expect run_concert("Symphony: 3 3 - 4Encore: 1 0 - 0\n") == failure(1, ["line 1: {two_works}"])
     expect run_concert("Overture: 2 2 - 2\n{firebird}\n") == failure(1, ["line 2: {two_works}"])
   })
+}
+
+test "a title may have a colon and too few numbers to be shorthand" with scenarios {
+  text = """
+    Tchaikovsky: 1812\tOverture: 1 0 - 1 #2 in the folder, was: 3 3 - 4
+    Dances: 1 - 3: 1 0 - 1
+
+    """
+  list = """
+    # Tchaikovsky: 1812 Overture: 2 players
+    # Dances: 1 - 3: 2 players
+
+    flute: 1 player
+      1. flute
+    oboe: 0 players
+    horn: 1 player
+      1. horn
+
+    2 players in all
+
+    """
+  with_tool(() => { expect run_concert(text) == CommandResult { stdout: list } })
 }

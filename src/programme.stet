@@ -84,6 +84,10 @@ fn read_work(
 
   title = before.trim()
   if title.is_empty() { fail bad_line(line_number, "the work has no title") }
+  if shorthand.follows_any_colon(rules, title) {
+    fail bad_line(line_number, "the title holds shorthand, but each work needs a line of its own")
+  }
+
   if title_lines.get(title) is some(earlier) {
     fail bad_line(line_number, "\"{title}\" is already the title of line {earlier}")
   }

@@ -1,4 +1,4 @@
-import ./concert_model { WorkPlan, line_of }
+import ./concert_model { WorkPlan, holds_shorthand, line_of, two_works }
 import ./model { Plans, case_of }
 import ./samples { small }
 
@@ -61,8 +61,6 @@ test "a programme needs a work" {
   expect faults("Interval") == ["line 1: expected a title, a colon and the work's shorthand"]
 }
 
-const two_works = "the title holds shorthand, but each work needs a line of its own"
-
 // Whatever the second line starts with comes straight after the first's last entry.
 test "under any convention, two works' lines that are run together are refused" (
   plans: Plans,
@@ -79,6 +77,76 @@ test "under any convention, two works' lines that are run together are refused" 
       expect read(rules, "{spelled}{start}{next}") fails Faults {
         messages: ["line 1: {two_works}"],
       }
+    }
+  }
+}
+
+test "a title holds shorthand whatever is in its brackets, and whatever follows it" {
+  title = each(
+    ":1 2 3 4",
+    "A: B:\t01 - 2 — 3 -- 99999999999999999999999 5",
+    "A: 1[] 2 [x: 1[ ] 3[1.2] 4[",
+    "A: 1[B: 1 2 3 4]",
+    "A: 1[B: 1 2 3[] 4",
+  )
+
+  // That takes the place of a fault in the shorthand, and of a repeated title.
+  expect faults("{title}: *3\n:\n{title}: 1 0 0 0")
+    == ["line 1: {two_works}", "line 2: the work has no title", "line 3: {two_works}"]
+}
+
+test "a title needs a colon and then every section's headcount, to hold shorthand" {
+  title = each(
+    "1 2 3 4",
+    "A: 1 2 3",
+    "A: 1 2: 3 4",
+    "A: Nos. 1 2 3 4",
+    "A: - 1 2 3 4",
+    "A: 1, 2, 3, 4",
+    "A: 1 2-3 4 5",
+    "A: 1 2 - - 3 4",
+    "A: 1[]2 3 4 5",
+    "A: 1[ 2 3 4",
+    "A: 1 2] 3 4",
+    "A: 1 2 3 ٤",
+  )
+  expect titles("{title}: 1 0 0 0") == [title]
+}
+
+test "with just one section, a colon and a number are shorthand" {
+  expect read(convention.parse("sections: horn"), "Tchaikovsky: 1812 Overture: 4") fails Faults {
+    messages: ["line 1: {two_works}"],
+  }
+}
+
+// What may come between two numbers in a title.
+table Gap      | text: Str {
+  space        | " "
+  colon        | ":"
+  spaced_colon | ": "
+  dash         | " - "
+  long_dash    | " — "
+  hyphen       | "-"
+  open         | "["
+  spaced_open  | " ["
+  close        | "] "
+  tight_close  | "]"
+  word         | "é"
+}
+
+type Gaps = List<Gap> where 1 <= it.size <= 2
+
+test "a title is refused just if the model finds shorthand in it" (between: List<Gaps>) {
+  title = "A:1" + between.map(gaps => gaps.map(gap => gap.text).join("") + "20").join("")
+  var house = ""
+  for sections in 1..=4 {
+    house.add("sections: s{sections}\n")
+    rules = convention.parse(house)
+    line = "{title}:{" 1".repeat(sections)}"
+    if holds_shorthand(convention.tidy(title), sections) {
+      expect read(rules, line) fails Faults { messages: ["line 1: {two_works}"] }
+    } else {
+      expect read(rules, line).size == 1
     }
   }
 }
