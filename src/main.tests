@@ -1146,3 +1146,38 @@ test "a title may have a colon and too few numbers to be shorthand" with scenari
     """
   with_tool(() => { expect run_concert(text) == CommandResult { stdout: list } })
 }
+
+test "an invisible character doesn't hide the # of a work that's commented out" with scenarios {
+  text = """
+    \u{feff}Overture: 1 1 - 0
+    \u{feff}# Fanfare: 0 0 - 4
+     \u{200b} \u{200e}# March: 0 0 - 2
+    \u{2060}
+    \u{ad}Air: 1 1 - 0
+
+    """
+  list = """
+    # Overture: 2 players
+    # Air: 2 players
+    # to hire as extras: 0 players
+
+    flute: 1 player
+      1. flute
+    oboe: 1 player
+      1. oboe
+    horn: 0 players
+
+    2 players in all
+
+    """
+  with_tool(() => {
+    expect run_concert(text, "--staff '1 1 - 0'") == CommandResult { stdout: list }
+  })
+}
+
+test "an invisible character doesn't hide a repeated title" with scenarios {
+  with_tool(() => {
+    expect run_concert("Overture: 2 2 - 2\n\u{feff}Overture: 2 2 - 2\n")
+      == failure(1, ["line 2: \"Overture\" is already the title of line 1"])
+  })
+}
