@@ -1,3 +1,4 @@
+import unicode
 import ./concert_model { WorkPlan, holds_shorthand, line_of, two_works }
 import ./model { Plans, case_of }
 import ./samples { small }
@@ -148,5 +149,67 @@ test "a title is refused just if the model finds shorthand in it" (between: List
     } else {
       expect read(rules, line).size == 1
     }
+  }
+}
+
+fn invisible_chars() -> List<Char> {
+  var chars = List<Char>()
+  for code in 0..=0x10ffff {
+    if Char.of(u32(code)) is some(char) and unicode.is_default_ignorable(char) { chars.push(char) }
+  }
+
+  chars
+}
+
+const invisibles = invisible_chars()
+
+table SampleLine | text: Str {
+  blank          | ""
+  dropped        | "# Fanfare: 0 0 - 4 1"
+  numbered       | "#1 Fanfare: 0 0 - 4 1"
+  overture       | "Overture: 2 2 - 2 0"
+  remarked       | "Air: 1[pic] 0 - 0 0 # encore: 1 1 1 1"
+  accent         | "\u{301}Air: 1 0 - 0 0"
+  untitled       | ": 1 0 - 0 0"
+  no_colon       | "Interval"
+  miscounted     | "Concerto: 2[1] 1[1.2] - 0 0"
+  joined         | "Suite: 1 1 - 1 1Encore: 1 0 - 0 0"
+}
+
+fn answer(text: Str) -> (List<Work>, List<Text>) {
+  works = read(small(), text) catch found { return ([], found.messages) }
+  (works, [])
+}
+
+type Unseen = space | tab | no_break_space | invisible(choice: u16)
+
+fn Unseen.typed(self) -> Text {
+  match self {
+    :space => " "
+    :tab => "\t"
+    :no_break_space => "\u{a0}"
+    :invisible(choice) => "{invisibles[Int(choice) % invisibles.size]}"
+  }
+}
+
+test "no mix of spaces and invisible characters at the start of a line changes the answer" (
+  lines: List<(List<Unseen>, SampleLine)>,
+) {
+  for end in ["\n", "\r\n", "\r", "\u{2028}"] {
+    var plain = "", marked = ""
+    for (start, line) in lines {
+      plain.add("{line.text}{end}")
+      marked.add("{start.map(unseen => unseen.typed()).join("")}{line.text}{end}")
+      expect answer(marked) == answer(plain)
+    }
+  }
+}
+
+test "every invisible character is ignored at the start of every kind of line" {
+  expect invisibles.size > 4000
+  line = each(SampleLine.all).text
+  expected = answer("Overture: 1 0 0 0\n{line}")
+  for char in invisibles {
+    expect answer("{char}Overture: 1 0 0 0\n{char}{line}") == expected
   }
 }
