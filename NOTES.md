@@ -31,6 +31,7 @@
     without getting that remark.
 14. `--brief` never changes a chair, an instrument or a count.
 15. Two good works' lines that are run together, the first with no comment, are always refused.
+16. Invisible characters at the start of a programme's line never change the answer.
 
 ## Other rules that a user would notice
 - Reading stops at the first entry, or line of a list, that can't be read. It also stops at the first

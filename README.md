@@ -132,6 +132,11 @@ by a dash between spaces, and each may have brackets. What's in the brackets, an
 headcount, make no difference. `Tchaikovsky: 1812 Overture` is a good title, unless the convention has
 just one section.
 
+At the start of a programme's line, any mix of spaces and invisible characters is ignored, and a line with
+nothing else is blank. Those are the characters that Unicode calls default ignorable, such as a byte-order
+mark, a zero-width space or a soft hyphen. Further along the line, and in a convention or a list, they
+count like any other character, apart from a byte-order mark that starts the file.
+
 Two slips can still go unnoticed. A work that's joined on to the end of a comment is part of that
 comment. And a convention or a programme that's cut short may still be accepted.
 

@@ -65,15 +65,18 @@ const line_ends: List<Text> = ["\r\n", "\r", "\u{b}", "\u{c}", "\u{85}", "\u{202
 pub data Line { text: Text, comment: Text = "" }
 
 // Returns each line of a convention or a list, tidied and parted from its comment.
-pub fn tidy_lines(text: Str) -> List<Line> {
+pub fn tidy_lines(text: Str) -> List<Line> { even_line_ends(text).lines().map(tidy_line) }
+
+// Turns every kind of line break into LF.
+pub fn even_line_ends(text: Str) -> Text {
   var evened: Text = text
   for end in line_ends { evened = evened.replace(end, "\n") }
-  evened.lines().map(tidy_line)
+  evened
 }
 
 // A comment runs from a # that starts a word to the end of the line. A # that's attached to a word
 // may be a sharp, as in "horn in F#", so it stays in the text.
-fn tidy_line(line: Str) -> Line {
+pub fn tidy_line(line: Str) -> Line {
   tidied = tidy(line)
   if tidied.strip_prefix("#") is some(comment) { return Line { text: "", comment } }
   (text, comment) = tidied.cut_text(" #")

@@ -1181,3 +1181,15 @@ test "an invisible character doesn't hide a repeated title" with scenarios {
       == failure(1, ["line 2: \"Overture\" is already the title of line 1"])
   })
 }
+
+test "an invisible character isn't ignored at the start of a convention's or a list's line" {
+  expect convention.parse("sections: flute\n\u{200b}# house style") fails BadConvention {
+    line_number: 2,
+    ..,
+  }
+
+  expect chair_list.read(small(), "\u{200b}# Spring\n{sample_list}") fails BadLine {
+    line_number: 1,
+    ..,
+  }
+}

@@ -1,7 +1,8 @@
 // A concert's programme, which has a line for each work:
 //
 //     Dvořák: Carnival: 3[1.2.pic] 3[1.2.Eh] 2 2 - 4 2 3 1
-import ./convention { Convention, Line, tidy_lines }
+import unicode
+import ./convention { Convention, Line }
 import ./seating { Refusal, Refusals, Section }
 import ./shorthand
 
@@ -9,6 +10,16 @@ pub data Work { title: Text, sections: List<Section> }
 
 // A message for each fault, in order.
 pub data Faults { messages: List<Text> }
+
+// Returns each line, tidied and parted from its comment. Joining files or pasting can put invisible
+// characters at the start of one, where they'd hide a # or a repeated title, so they're dropped.
+fn lines_of(text: Str) -> List<Line> {
+  convention.even_line_ends(text).lines().map(line => convention.tidy_line(skip_invisible(line)))
+}
+
+fn skip_invisible(line: Str) -> Str {
+  unicode.split_prefix_where(line, char => char.is_space() or unicode.is_default_ignorable(char)).1
+}
 
 spec fn written(lines: [Line]) -> [Line] { lines.filter(line => line.text.size > 0) }
 
@@ -23,7 +34,7 @@ spec fn states(rules: Convention, line: Str, work: Work) -> Bool {
 // Reads every line, so that one run reports all that need mending.
 pub fn read(rules: Convention, text: Str) -> List<Work> fails Faults {
   // No line is passed over unless it's blank or a comment.
-  spec lines = written(tidy_lines(text))
+  spec lines = written(lines_of(text))
   claim if succeeds {
     result.size == lines.size > 0
       and every i in 0..lines.size { states(rules, lines[i].text, result[i]) }
@@ -43,8 +54,8 @@ pub fn read(rules: Convention, text: Str) -> List<Work> fails Faults {
   claim if fails Faults(faults) { faults.messages.size > 0 }
 
   var works = List<Work>(), messages = List<Text>(), title_lines = Map<Text, Int>()
-  for index, line in tidy_lines(text) {
-    spec done = written(tidy_lines(text)[..index])
+  for index, line in lines_of(text) {
+    spec done = written(lines_of(text)[..index])
 
     invariant if messages.is_empty() {
       works.size == done.size and every i in 0..done.size { states(rules, done[i].text, works[i]) }

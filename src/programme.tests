@@ -213,3 +213,8 @@ test "every invisible character is ignored at the start of every kind of line" {
     expect answer("{char}Overture: 1 0 0 0\n{char}{line}") == expected
   }
 }
+
+test "an invisible character further along a line is kept" {
+  expect titles("Air: 1 0 0 0\nAir\u{200b}: 1 0 0 0\nAir \u{200e}#2: 1 0 0 0")
+    == ["Air", "Air\u{200b}", "Air \u{200e}#2"]
+}
