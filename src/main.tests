@@ -1193,3 +1193,10 @@ test "an invisible character isn't ignored at the start of a convention's or a l
     ..,
   }
 }
+
+test "a title with a control character is refused" with scenarios {
+  with_tool(() => {
+    expect run_concert("Overture: 2 2 - 2\nFinale\u{1b}[2J: 2 2 - 4\n")
+      == failure(1, ["line 2: the title has a control character"])
+  })
+}
