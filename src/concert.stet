@@ -14,6 +14,8 @@ pub type Concert {
   // Every work has the same sections, in the same order, and so does the staff.
   claim every work in @works { work.sections.map(section => section.name) == @names }
   claim if @staff is some(staff) { staff.map(section => section.name) == @names }
+  // Titles are printed as they are, so none may have a control character.
+  claim every work in @works { programme.has_no_controls(work.title) }
   // A title names just one work.
   claim every i in 0..@works.size {
     every j in 0..i { @works[i].title != @works[j].title }

@@ -1200,3 +1200,15 @@ test "a title with a control character is refused" with scenarios {
       == failure(1, ["line 2: the title has a control character"])
   })
 }
+
+fn is_control(char: Char) -> Bool { Int(char) is 0..=0x1f | 0x7f..=0x9f }
+
+test "no title puts a control character into a list" {
+  char = Char(u8(each(0..=0xff)))
+  title = each("{char}Air", "A{char}ir", "Air{char}")
+  rules = solo_rules()
+  plan = concert.read(rules, "{title}: 1\nInterval: 0") catch _ { return }
+  for is_brief in [false, true] {
+    expect not list_for(rules, plan, is_brief).replace("\n", "").char_list().any(is_control)
+  }
+}

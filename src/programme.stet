@@ -8,6 +8,10 @@ import ./shorthand
 
 pub data Work { title: Text, sections: List<Section> }
 
+pub spec fn has_no_controls(title: Str) -> Bool {
+  every char in title.char_list() { unicode.category(char) is not :control }
+}
+
 // A message for each fault, in order.
 pub data Faults { messages: List<Text> }
 
@@ -48,7 +52,9 @@ pub fn read(rules: Convention, text: Str) -> List<Work> fails Faults {
   }
 
   claim if succeeds {
-    every work in result { seating.is_orchestra(rules, work.sections) }
+    every work in result {
+      has_no_controls(work.title) and seating.is_orchestra(rules, work.sections)
+    }
   }
 
   claim if fails Faults(faults) { faults.messages.size > 0 }
@@ -85,7 +91,9 @@ fn read_work(
   edit title_lines: Map<Text, Int>,
 ) -> Work fails Faults {
   claim if succeeds {
-    states(rules, line, result) and seating.is_orchestra(rules, result.sections)
+    states(rules, line, result)
+      and has_no_controls(result.title)
+      and seating.is_orchestra(rules, result.sections)
   }
 
   claim if fails Faults(faults) { faults.messages.size > 0 }
