@@ -32,6 +32,7 @@
 14. `--brief` never changes a chair, an instrument or a count.
 15. Two good works' lines that are run together, the first with no comment, are always refused.
 16. Invisible characters at the start of a programme's line never change the answer.
+17. No title puts a control character into a printed list.
 
 ## Other rules that a user would notice
 - Reading stops at the first entry, or line of a list, that can't be read. It also stops at the first
@@ -70,4 +71,5 @@
 - To `--brief`, a chair is tacet only in a work that doesn't have it, even if an instrument is called
   `tacet`.
 - A semicolon in a title is printed as it is in an `only in` remark, so one title can look like two.
-- A title is printed in the list with any control characters that it has. A message escapes them.
+- A control character is U+0000 to U+001F, or U+007F to U+009F. A mark that changes the direction of text
+  isn't one, so inside a title it's printed in the list as it is. A message escapes both kinds.

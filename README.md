@@ -122,8 +122,10 @@ heading, on the total, on a line of its own or in a convention is always a remar
     5 players in all
 
 Each line is a title and the work's shorthand, parted at the last colon. A title can't be empty or the
-same as an earlier one. Capitals count, but runs of spaces and how an accent was typed don't. Write
-`No. 5` and not `#5`, which starts a comment.
+same as an earlier one. Capitals count, but runs of spaces and how an accent was typed don't. Nor can it
+have a control character, such as escape, though a tab is a space and a line break ends the line.
+
+Write `No. 5` and not `#5`, which starts a comment.
 
 Each work needs a line of its own. So a title is refused if any colon in it is followed at once, spaces
 aside, by a headcount for each of the convention's sections, as in

@@ -826,6 +826,15 @@ test "whatever a title holds, collapse keeps the chairs of any list that's print
   }
 }
 
+fn is_control(char: Char) -> Bool { Int(char) is 0..=0x1f | 0x7f..=0x9f }
+
+// A tab counts as a space.
+fn has_control(title: Str) -> Bool {
+  title.char_list().any(char => is_control(char) and char != '\t')
+}
+
+const control_fault = "line 1: the title has a control character"
+
 test "collapse accepts a list with any character at the start, middle and end of a title" {
   set_time_limit(120s)
   rules = convention.parse("sections: flute\npic = piccolo")
@@ -836,7 +845,12 @@ test "collapse accepts a list with any character at the start, middle and end of
 
     // These would end the programme's line, or start its comment.
     if char == '#' or LineEnd.all.any(end => end.text == "{char}") { continue }
-    text.add("{char}No. {code}. {char}flute, doubling piccolo{char}: 1[pic]\n")
+    line = "{char}No. {code}. {char}flute, doubling piccolo{char}: 1[pic]\n"
+    if has_control("{char}") {
+      expect concert.read(rules, line) fails Faults { messages: [control_fault] }
+    } else {
+      text.add(line)
+    }
   }
 
   plan = concert.read(rules, text)
@@ -1074,6 +1088,11 @@ fn brief_solo_list(rules: Convention, title: Str) -> Text? {
     return none
   }
 
+  if has_control(title) {
+    expect concert.read(rules, line) fails Faults { messages: [control_fault] }
+    return none
+  }
+
   list_for(rules, concert.read(rules, "{line}\nInterval: 0"), is_brief: true)
 }
 
@@ -1200,8 +1219,6 @@ test "a title with a control character is refused" with scenarios {
       == failure(1, ["line 2: the title has a control character"])
   })
 }
-
-fn is_control(char: Char) -> Bool { Int(char) is 0..=0x1f | 0x7f..=0x9f }
 
 test "no title puts a control character into a list" {
   char = Char(u8(each(0..=0xff)))

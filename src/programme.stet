@@ -107,6 +107,10 @@ fn read_work(
     fail bad_line(line_number, "the title holds shorthand, but each work needs a line of its own")
   }
 
+  if title.char_list().any(char => unicode.category(char) is :control) {
+    fail bad_line(line_number, "the title has a control character")
+  }
+
   if title_lines.get(title) is some(earlier) {
     fail bad_line(line_number, "\"{title}\" is already the title of line {earlier}")
   }

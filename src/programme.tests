@@ -218,3 +218,19 @@ test "an invisible character further along a line is kept" {
   expect titles("Air: 1 0 0 0\nAir\u{200b}: 1 0 0 0\nAir \u{200e}#2: 1 0 0 0")
     == ["Air", "Air\u{200b}", "Air \u{200e}#2"]
 }
+
+test "a control character takes the place of a line's other faults, but not of shorthand in a title" {
+  text = """
+    Air\u{7}: *3
+    Interval\u{7}
+    Air\u{7}: 1 0 0 0
+    Air\u{7}: 1 0 0 0Encore: 1 0 0 0
+    Encore: 1 0 0 0 # \u{7}
+    """
+  expect faults(text) == [
+    "line 1: the title has a control character",
+    "line 2: expected a title, a colon and the work's shorthand",
+    "line 3: the title has a control character",
+    "line 4: {two_works}",
+  ]
+}
