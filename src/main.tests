@@ -1,7 +1,7 @@
 // These tests run the real main on a simulated machine.
 import unicode
 import server/scenarios { CommandResult, run_command, start_command, write_file }
-import ./concert_model { Teams, WorkPlans, concert_of, holds_shorthand, two_works }
+import ./concert_model { Teams, WorkPlans, concert_of, holds_shorthand, number_hint, two_works }
 import ./model { Piece, Plans, Player, case_of, instrument, instruments_of, section_texts }
 import ./samples { small, small_convention }
 
@@ -1228,4 +1228,17 @@ test "no title puts a control character into a list" {
   for is_brief in [false, true] {
     expect not list_for(rules, plan, is_brief).replace("\n", "").char_list().any(is_control)
   }
+}
+
+test "a refusal points to a # that cut a title short" with scenarios {
+  with_tool(() => {
+    expect run_concert("Overture: 2 2 - 2\nBrahms: Symphony #4: 2 2 - 4\n") == failure(1, [
+      "line 2, Brahms: flute: expected a headcount in plain digits, but found \"Symphony\"",
+      "line 2: {number_hint}",
+    ])
+    expect run_concert("Symphony #5: 2 2 - 2\n") == failure(1, [
+      "line 1: expected a title, a colon and the work's shorthand",
+      "line 1: {number_hint}",
+    ])
+  })
 }
