@@ -1,5 +1,5 @@
 import unicode
-import ./concert_model { WorkPlan, holds_shorthand, line_of, two_works }
+import ./concert_model { WorkPlan, holds_shorthand, line_of, number_hint, two_works }
 import ./model { Plans, case_of }
 import ./samples { small }
 
@@ -233,4 +233,48 @@ test "a control character takes the place of a line's other faults, but not of s
     "line 3: the title has a control character",
     "line 4: {two_works}",
   ]
+}
+
+type Digit = Int where 0 <= it <= 9
+
+// What else may come straight after a comment's #.
+table Opening  | text: Str {
+  space        | " "
+  word         | "No"
+  sharp        | "#"
+  invisible    | "\u{200b}"
+  arabic_digit | "٥"
+  wide_digit   | "５"
+}
+
+type Comment = empty | number(Digit) | remark(Opening)
+
+fn Comment.typed(self) -> Text {
+  match self {
+    :empty => " #"
+    :number(digit) => " #{digit}, #6: 1 0 0 0"
+    :remark(opening) => " #{opening.text}5, #6: 1 0 0 0"
+  }
+}
+
+test "a refused line gets one hint after its messages, just if its comment starts with a digit" (
+  lines: List<(SampleLine, Comment)>,
+) {
+  start = "Prelude: 1 0 0 0\n"
+  plain = faults(start + lines.map(((line, _)) => "{line.text}\n").join(""))
+  var text: Text = start, expected = List<Text>()
+  for index, (line, comment) in lines {
+    text.add("{line.text}{comment.typed()}\n")
+    place = "line {index + 2}"
+    own = plain.filter(
+      message => message.starts_with("{place}:") or message.starts_with("{place},")
+    )
+    expected.extend(own)
+
+    // If the line had a comment already, that one's # is the opening one.
+    is_numbered = comment is :number(_) and not line.text.has('#')
+    if is_numbered and not own.is_empty() { expected.push("{place}: {number_hint}") }
+  }
+
+  expect faults(text) == expected
 }
