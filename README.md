@@ -125,7 +125,8 @@ Each line is a title and the work's shorthand, parted at the last colon. A title
 same as an earlier one. Capitals count, but runs of spaces and how an accent was typed don't. Nor can it
 have a control character, such as escape, though a tab is a space and a line break ends the line.
 
-Write `No. 5` and not `#5`, which starts a comment.
+Write `No. 5` and not `#5`, which starts a comment. If a line is refused, and its comment has a digit, 0
+to 9, straight after the opening `#`, then one more message says so, after the line's others.
 
 Each work needs a line of its own. So a title is refused if any colon in it is followed at once, spaces
 aside, by a headcount for each of the convention's sections, as in

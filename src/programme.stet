@@ -35,6 +35,9 @@ spec fn states(rules: Convention, line: Str, work: Work) -> Bool {
     and work.sections == sections
 }
 
+// For a refused line that a comment may have cut short, as in "Symphony #5: 2 2 - 2 0".
+const comment_hint = `a # after a space starts a comment, so write "No. 5" and not "#5"`
+
 // Reads every line, so that one run reports all that need mending.
 pub fn read(rules: Convention, text: Str) -> List<Work> fails Faults {
   // No line is passed over unless it's blank or a comment.
@@ -72,6 +75,10 @@ pub fn read(rules: Convention, text: Str) -> List<Work> fails Faults {
     if line.text.is_empty() { continue }
     work = read_work(rules, index + 1, line.text, edit title_lines) catch faults {
       messages.extend(faults.messages)
+      if line.comment.bytes.first() is some('0'..='9') {
+        messages.push("line {index + 1}: {comment_hint}")
+      }
+
       continue
     }
 

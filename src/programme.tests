@@ -52,6 +52,7 @@ test "every line's faults are reported, and a line with a bad title gets just on
     "line 6: \"Concerto\" is already the title of line 1",
     "line 7, Interval: horn: the shorthand ends before its entry. Write 0 for any section that has no players",
     "line 8: expected a title, a colon and the work's shorthand",
+    "line 8: {number_hint}",
     "line 9: \"Concerto\" is already the title of line 1",
     "line 10: the work has no title",
   ]
