@@ -77,3 +77,23 @@ awk 'BEGIN { print "Interval: 0 0"; for (i = 1; i <= 50000; i++) printf "No. %d,
 "$PROGRAM" concert -c house --brief programme > list
 test "$(grep '^  1\. flute  # only in ' list | tr ';' '\n' | wc -l)" -eq 50000
 test "$("$PROGRAM" collapse -c house list)" = '1 0'
+
+# A title whose 500,000 colons each start a run of headcounts that's just one short of 50,000 sections.
+awk 'BEGIN {
+  for (i = 0; i < 500000; i++) printf ": 1["
+  printf "]"
+  for (i = 2; i < 50000; i++) printf " 1"
+}' > title
+{ cat title; printf ': '; cat shorthand; } | "$PROGRAM" concert -c wide > list
+test "$(tail -n 1 list)" = '50000 players in all'
+
+# One more headcount makes it shorthand.
+code=0
+{ cat title; printf ' 1: '; cat shorthand; } | "$PROGRAM" concert -c wide > list 2> err || code=$?
+test "$code" = 1
+test ! -s list
+grep -q 'line 1: the title holds shorthand' err
+
+# A work that's commented out after a million spaces and a million zero-width ones.
+awk 'BEGIN { for (i = 0; i < 1000000; i++) printf " \342\200\213"; print "# Cut: 9 9\nAir: 1 0" }' > programme
+test "$("$PROGRAM" concert -c house programme | tail -n 1)" = '1 player in all'
