@@ -1,10 +1,7 @@
 # Notes
 
 ## Open questions
-- Is it right that `--brief` leaves some chairs long? `collapse` refuses a chair's line that ends with
-  `# only in Duo for flute, oboe`, since `, oboe` could be a doubling that the comment swallowed (rule 6).
-  But it has to accept every concert's list (rule 11). So just those chairs keep their work notes, though
-  the ticket would shorten them. Their remark could go on a line of its own instead.
+None.
 
 ## Rules that must always hold
 1. A player who doubles is counted once, however many instruments they pick up.
