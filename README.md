@@ -159,6 +159,13 @@ Any fault refuses the whole concert. One run reports the staff's faults, and the
     chairs: staff: oboe: the headcount is 3, but 2 chairs are listed
     chairs: line 2, Concerto: flute: the headcount is 4, but 3 chairs are listed
     chairs: line 3: "Overture" is already the title of line 1
+    chairs: line 4: the title holds shorthand, but each work needs a line of its own
+    chairs: line 5: the title has a control character
+    chairs: line 6: expected a title, a colon and the work's shorthand
+    chairs: line 6: a # after a space starts a comment, so write "No. 5" and not "#5"
+
+Shorthand in a title takes the place of any other fault on its line. Failing that, a control character in
+the title does.
 
 ### A brief list
 `--brief` shortens each chair that's tacet in at least one work, and is worded the same in all the
@@ -233,6 +240,7 @@ The round trip, from text to text, under one convention (src/round_trip.stet):
 A concert, as it's worked out before it's printed:
 - An accepted programme has a work for each line that isn't blank or a comment, in order. Each has its
   line's title, which no other has, and the chairs that `expand` finds in its shorthand.
+- No title has a control character.
 - A section's headcount is its largest in any work. A chair has every instrument that any work gives
   that place, once, and no other. The section's own is first if it leads the chair in any work.
 - The total is the sum of those headcounts. The extras are the chairs beyond the staff's, counted section
@@ -254,7 +262,13 @@ These are **only tested**:
 - That `collapse` accepts a concert's list, brief or not, and keeps its chairs. It's tried on generated
   concerts, and with every assigned Unicode character that can start a title, apart from those for
   private use.
-- That a programme with no fault is accepted, and that a faulty one gets all its messages, in order.
+- That a programme with no fault is accepted, and that a faulty one gets all its messages, in order,
+  including the one about a `#`.
+- That two good works' lines that are run together, the first with no comment, are refused, and which
+  other titles hold shorthand.
+- That invisible characters at the start of a programme's line never change the answer. Dropping them is
+  part of tidying, and each one is tried.
+- That no title puts a control character into the list as it's printed.
 - What the round trip supposes. It's tried on generated conventions, and with every assigned Unicode
   character in a name, apart from those for private use.
 - That a list is refused if a heading disagrees with the lines below it, or a chair's line is wrong.
