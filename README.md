@@ -45,7 +45,8 @@ You supply the section order and the abbreviations in a file, such as a copy of
 Each `sections:` line is a group, and a section is named after its own instrument. An instrument may
 have several abbreviations, of which the first is the one written, but a word can have only one
 meaning. Capitals count, so `Tb` and `tb` can differ. A name starts with a letter, and has none of
-`[ ] . / , : = #`, so write a sharp as `F♯` or `F-sharp`.
+`[ ] . / , : = #`, so write a sharp as `F♯` or `F-sharp`. Runs of spaces, and how an accent was typed,
+make no difference to a name. An invisible character does, so two words that look the same can differ.
 
 Here, in a chair list and in a programme, a `#` at the start of a line, or after a space, starts a
 comment.
