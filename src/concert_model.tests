@@ -39,6 +39,7 @@ pub data ConcertCase {
 }
 
 pub const two_works = "the title holds shorthand, but each work needs a line of its own"
+pub const control_fault = "the title has a control character"
 pub const number_hint = `a # after a space starts a comment, so write "No. 5" and not "#5"`
 
 // Whether a title, as it would be printed, has a colon and then this many headcounts.

@@ -1,3 +1,5 @@
+import ./samples { assigned_chars }
+
 fn mistake_in(text: Str) -> (Int?, Text)? {
   _ = parse(text) catch e { return (e.line_number, e.mistake.message()) }
   none
@@ -78,9 +80,7 @@ test "the convention that comes with the program can be read" {
 test "a name with any character stays tidy beside each mark that's printed" {
   set_time_limit(120s)
   var name_count = 0
-  for code in 0..=0x10ffff {
-    char = Char.of(u32(code)) else continue
-    if unicode.category(char) is :unassigned | :private_use { continue }
+  for char in assigned_chars() {
     for typed in ["{char}", "a{char}", "a {char}"] {
       name = parse_name(tidy(typed)) catch _ { continue }
       line = "{name}: 1. {name}, doubling {name} 3[{name}/{name}.{name}] {name}"

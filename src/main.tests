@@ -1,12 +1,19 @@
 // These tests run the real main on a simulated machine.
-import unicode
 import server/scenarios { CommandResult, run_command, start_command, write_file }
-import ./concert_model { Teams, WorkPlans, concert_of, holds_shorthand, number_hint, two_works }
+import ./concert_model {
+  Teams, WorkPlans, concert_of, control_fault, holds_shorthand, number_hint, two_works,
+}
 import ./model { Piece, Plans, Player, case_of, instrument, instruments_of, section_texts }
-import ./samples { small, small_convention }
+import ./samples { LineEnd, assigned_chars, hiring_convention, small, small_convention, solo }
 
+// Runs the scene on a machine that has two convention files, "house" and "hiring".
 fn with_tool(scene: fn()) {
-  scenarios.run(main, autostart: false, files: [("house", small_convention)], scene)
+  scenarios.run(
+    main,
+    autostart: false,
+    files: [("house", small_convention), ("hiring", hiring_convention)],
+    scene,
+  )
 }
 
 fn failure(exit_code: Int, lines: [Str]) -> CommandResult {
@@ -284,18 +291,6 @@ test "a comment doesn't hide the chair on the next line, after a soft line break
   })
 }
 
-// Everything that Unicode says must end a line.
-table LineEnd         | text: Str {
-  line_feed           | "\n"
-  windows             | "\r\n"
-  carriage_return     | "\r"
-  vertical_tab        | "\u{b}"
-  form_feed           | "\u{c}"
-  next_line           | "\u{85}"
-  line_separator      | "\u{2028}"
-  paragraph_separator | "\u{2029}"
-}
-
 data LineStyle { end: LineEnd, has_comment: Bool }
 type LineStyles = List<LineStyle> where it.size > 0
 
@@ -338,14 +333,6 @@ test "a line has the same number, however the lines before it end" with scenario
   })
 }
 
-const hiring_convention = """
-  sections: flute, oboe
-  sections: horn
-  pic = piccolo
-  afl = alto flute
-  Eh = English horn
-  """
-
 const hiring_list = """
   flute: 3 players
     1. flute
@@ -368,11 +355,6 @@ fn edited(text: Str, edits: [(Int, Str)]) -> Text {
   lines.join("")
 }
 
-fn collapse_hiring(list: Str) -> CommandResult {
-  write_file("hiring", hiring_convention)
-  run_command("collapse -c hiring", input: list)
-}
-
 fn early_comment_reason(line_number: Int) -> Text {
   "line {line_number} may have a doubling in its comment, but a comment goes after all the doublings"
 }
@@ -384,7 +366,7 @@ test "a comment that may hold a doubling is refused" with scenarios {
     ("oboe", 7, "  2. oboe #2, Lee,doubling   Eh # paid"),
   )
   with_tool(() => {
-    expect collapse_hiring(edited(hiring_list, [(line_number, line)]))
+    expect run_command("collapse -c hiring", input: edited(hiring_list, [(line_number, line)]))
       == failure(1, ["{section}: {early_comment_reason(line_number)}"])
   })
 }
@@ -404,7 +386,8 @@ test "any other comment is a remark" with scenarios {
   ])
   list = each(on_chairs, elsewhere)
   with_tool(() => {
-    expect collapse_hiring(list) == CommandResult { stdout: "3[1.2.3/pic] 2 - 1\n" }
+    expect run_command("collapse -c hiring", input: list)
+      == CommandResult { stdout: "3[1.2.3/pic] 2 - 1\n" }
   })
 }
 
@@ -494,11 +477,13 @@ test "a comment is refused just if it's on a chair's line and could hold a doubl
 test "a total may have leading zeros" with scenarios {
   nobody = "flute: 0 players\noboe: 0 players\nhorn: 0 players\n\n00 players in all\n"
   with_tool(() => {
-    expect collapse_hiring(edited(hiring_list, [(11, "06 players in all")]))
-      == CommandResult { stdout: "3[1.2.3/pic] 2 - 1\n" }
-    expect collapse_hiring(nobody) == CommandResult { stdout: "0 0 - 0\n" }
-    expect collapse_hiring(edited(hiring_list, [(11, "060 players in all")]))
-      == failure(1, ["line 11: the total is 060, but the sections have 6 players"])
+    expect run_command("collapse -c hiring", input: edited(hiring_list, [
+      (11, "06 players in all"),
+    ])) == CommandResult { stdout: "3[1.2.3/pic] 2 - 1\n" }
+    expect run_command("collapse -c hiring", input: nobody) == CommandResult { stdout: "0 0 - 0\n" }
+    expect run_command("collapse -c hiring", input: edited(hiring_list, [
+      (11, "060 players in all"),
+    ])) == failure(1, ["line 11: the total is 060, but the sections have 6 players"])
   })
 }
 
@@ -536,20 +521,6 @@ test "a chair's number is its place in the brackets, and not its part" with scen
     expect run_command("expand -c house '3[1.pic.2] 0 - 0 0'")
       == failure(1, ["flute: chair 3 is numbered 2, but chairs count up from 1"])
   })
-}
-
-const concert_convention = """
-  sections: flute, oboe
-  sections: horn
-  pic = piccolo
-  afl = alto flute
-  Eh = English horn
-  Wtb = Wagner tuba
-  """
-
-fn run_concert(text: Str, options: Str = "") -> CommandResult {
-  write_file("concert", concert_convention)
-  run_command("concert -c concert {options}", input: text)
 }
 
 test "a programme, from a file or from standard input, gives one list" with scenarios {
@@ -593,10 +564,10 @@ test "a programme, from a file or from standard input, gives one list" with scen
   expected = CommandResult { stdout: list }
   with_tool(() => {
     write_file("programme", text)
-    expect run_concert("", "programme") == expected
-    expect run_concert(text) == expected
-    expect run_concert(text, "-") == expected
-    expect run_command("collapse -c concert", input: list)
+    expect run_command("concert -c hiring programme") == expected
+    expect run_command("concert -c hiring", input: text) == expected
+    expect run_command("concert -c hiring -", input: text) == expected
+    expect run_command("collapse -c hiring", input: list)
       == CommandResult { stdout: "3[1.2.3/pic] 2[1.2/Eh] - 2\n" }
   })
 }
@@ -633,7 +604,9 @@ test "a chair's notes are left out only if its instruments come in the same orde
     4 players in all
 
     """
-  with_tool(() => { expect run_concert(text) == CommandResult { stdout: list } })
+  with_tool(() => {
+    expect run_command("concert -c hiring", input: text) == CommandResult { stdout: list }
+  })
 }
 
 test "a title may look like a chair, and collapse still accepts the list" with scenarios {
@@ -658,29 +631,35 @@ test "a title may look like a chair, and collapse still accepts the list" with s
 
     """
   with_tool(() => {
-    expect run_concert(text) == CommandResult { stdout: list }
-    expect run_command("collapse -c concert", input: list)
+    expect run_command("concert -c hiring", input: text) == CommandResult { stdout: list }
+    expect run_command("collapse -c hiring", input: list)
       == CommandResult { stdout: "1[1/pic] 1 - 0\n" }
   })
 }
 
 test "a faulty programme gets a message for each fault, and no list" with scenarios {
   with_tool(() => {
-    expect run_concert("Overture: 2 2 - 2\nInterval\n\nConcerto: 4[1.2.3/pic] 2[1.2/ca] - 2\n")
+    expect run_command(
+      "concert -c hiring",
+      input: "Overture: 2 2 - 2\nInterval\n\nConcerto: 4[1.2.3/pic] 2[1.2/ca] - 2\n",
+    )
       == failure(1, [
         "line 2: expected a title, a colon and the work's shorthand",
         "line 4, Concerto: flute: the headcount is 4, but 3 chairs are listed",
         "line 4, Concerto: oboe: chair 2 has \"ca\", which isn't in the convention",
       ])
-    expect run_concert("Fanfare: 0 0 - 4\n# again after the interval\nFanfare : 0 0 - 4\n")
-      == failure(1, ["line 3: \"Fanfare\" is already the title of line 1"])
-    expect run_concert("\n# to come\n") == failure(1, ["the programme has no works"])
+    expect run_command(
+      "concert -c hiring",
+      input: "Fanfare: 0 0 - 4\n# again after the interval\nFanfare : 0 0 - 4\n",
+    ) == failure(1, ["line 3: \"Fanfare\" is already the title of line 1"])
+    expect run_command("concert -c hiring", input: "\n# to come\n")
+      == failure(1, ["the programme has no works"])
   })
 }
 
 test "a programme that can't be read exits with 2" with scenarios {
   with_tool(() => {
-    expect run_concert("", "gone") == failure(2, ["\"gone\": no such file or folder"])
+    expect run_command("concert -c hiring gone") == failure(2, ["\"gone\": no such file or folder"])
     expect run_command("concert -c house", input: [0xff])
       == failure(2, ["the input isn't UTF-8 text"])
   })
@@ -719,7 +698,7 @@ test "the staff's notes name the extras, and what a staff player lacks" with sce
 
     """
   with_tool(() => {
-    expect run_concert(text, "--staff '2[1/pic.2] 1 - 4[1.2/Wtb.3.4]'")
+    expect run_command("concert -c hiring --staff '2[1/pic.2] 1 - 4[1.2/Wtb.3.4]'", input: text)
       == CommandResult { stdout: list }
   })
 }
@@ -741,8 +720,10 @@ test "spare staff add no chair and no instrument" with scenarios {
 
     """
   with_tool(() => {
-    expect run_concert("Serenade: 2[1.pic] 1 - 0\n", "--staff '3[1.2/pic.3] 1[Eh] - 2'")
-      == CommandResult { stdout: list }
+    expect run_command(
+      "concert -c hiring --staff '3[1.2/pic.3] 1[Eh] - 2'",
+      input: "Serenade: 2[1.pic] 1 - 0\n",
+    ) == CommandResult { stdout: list }
   })
 }
 
@@ -750,11 +731,15 @@ test "the staff's faults come before the programme's" with scenarios {
   staff = "--staff '2 3[1.Eh] - 4'"
   fault = "staff: oboe: the headcount is 3, but 2 chairs are listed"
   with_tool(() => {
-    expect run_concert("Overture: 2 2 - 2\n", staff) == failure(1, [fault])
-    expect run_concert(": 2 2 - 2", staff) == failure(1, [fault, "line 1: the work has no title"])
-    expect run_concert("", staff) == failure(1, [fault, "the programme has no works"])
-    expect run_concert("", "{staff} gone") == failure(2, ["\"gone\": no such file or folder"])
-    expect run_concert("Overture: 2 2 - 2", "--staff ''") == failure(1, [
+    expect run_command("concert -c hiring {staff}", input: "Overture: 2 2 - 2\n")
+      == failure(1, [fault])
+    expect run_command("concert -c hiring {staff}", input: ": 2 2 - 2")
+      == failure(1, [fault, "line 1: the work has no title"])
+    expect run_command("concert -c hiring {staff}")
+      == failure(1, [fault, "the programme has no works"])
+    expect run_command("concert -c hiring {staff} gone")
+      == failure(2, ["\"gone\": no such file or folder"])
+    expect run_command("concert -c hiring --staff ''", input: "Overture: 2 2 - 2") == failure(1, [
       "staff: flute: the shorthand ends before its entry. Write 0 for any section that has no players",
     ])
   })
@@ -833,21 +818,16 @@ fn has_control(title: Str) -> Bool {
   title.char_list().any(char => is_control(char) and char != '\t')
 }
 
-const control_fault = "line 1: the title has a control character"
-
 test "collapse accepts a list with any character at the start, middle and end of a title" {
   set_time_limit(120s)
-  rules = convention.parse("sections: flute\npic = piccolo")
+  rules = solo()
   var text = "Encore: 1\n"
-  for code in 0..=0x10ffff {
-    char = Char.of(u32(code)) else continue
-    if unicode.category(char) is :unassigned | :private_use { continue }
-
+  for char in assigned_chars() {
     // These would end the programme's line, or start its comment.
     if char == '#' or LineEnd.all.any(end => end.text == "{char}") { continue }
-    line = "{char}No. {code}. {char}flute, doubling piccolo{char}: 1[pic]\n"
+    line = "{char}No. {Int(char)}. {char}flute, doubling piccolo{char}: 1[pic]\n"
     if has_control("{char}") {
-      expect concert.read(rules, line) fails Faults { messages: [control_fault] }
+      expect concert.read(rules, line) fails Faults { messages: ["line 1: {control_fault}"] }
     } else {
       text.add(line)
     }
@@ -894,8 +874,9 @@ test "a brief list shortens a chair that's the same in every work that it plays"
     """
   with_tool(() => {
     write_file("programme", text)
-    expect run_concert("", "--brief programme") == CommandResult { stdout: list }
-    expect run_concert("", "--brief programme --brief") == CommandResult { stdout: list }
+    expect run_command("concert -c hiring --brief programme") == CommandResult { stdout: list }
+    expect run_command("concert -c hiring --brief programme --brief")
+      == CommandResult { stdout: list }
   })
 }
 
@@ -923,7 +904,7 @@ test "a remark has the titles as they're printed, and goes by a chair's full wor
 
     """
   with_tool(() => {
-    expect run_concert(text, "--brief") == CommandResult { stdout: list }
+    expect run_command("concert -c hiring --brief", input: text) == CommandResult { stdout: list }
   })
 }
 
@@ -956,8 +937,10 @@ test "a staff note stays below a shortened chair" with scenarios {
 
     """
   with_tool(() => {
-    expect run_concert(text, "--staff '2 1 - 1' --brief") == CommandResult { stdout: list }
-    expect run_concert(text, "--brief --staff '2 1 - 1'") == CommandResult { stdout: list }
+    expect run_command("concert -c hiring --staff '2 1 - 1' --brief", input: text)
+      == CommandResult { stdout: list }
+    expect run_command("concert -c hiring --brief --staff '2 1 - 1'", input: text)
+      == CommandResult { stdout: list }
   })
 }
 
@@ -987,7 +970,7 @@ test "a chair isn't shortened if its instruments come in another order" with sce
 
     """
   with_tool(() => {
-    expect run_concert(text, "--brief") == CommandResult { stdout: list }
+    expect run_command("concert -c hiring --brief", input: text) == CommandResult { stdout: list }
   })
 }
 
@@ -1011,25 +994,27 @@ test "a concert of one work has nothing to shorten" with scenarios {
 
     """
   with_tool(() => {
-    expect run_concert(text, "--brief --staff '1 0 - 0'") == CommandResult { stdout: list }
+    expect run_command("concert -c hiring --brief --staff '1 0 - 0'", input: text)
+      == CommandResult { stdout: list }
   })
 }
 
 test "a brief concert is refused as any other is" with scenarios {
   with_tool(() => {
-    expect run_concert("Overture: 2 2 - 2\nConcerto: 4[1.2.3/pic] 2 - 0\n", "--brief")
-      == failure(1, ["line 2, Concerto: flute: the headcount is 4, but 3 chairs are listed"])
+    expect run_command(
+      "concert -c hiring --brief",
+      input: "Overture: 2 2 - 2\nConcerto: 4[1.2.3/pic] 2 - 0\n",
+    ) == failure(1, ["line 2, Concerto: flute: the headcount is 4, but 3 chairs are listed"])
   })
 }
 
 test "--brief comes only after concert" with scenarios {
   (command, input) = each(
-    ("expand -c concert --brief '2 2 - 2'", ""),
-    ("collapse -c concert --brief", hiring_list),
-    ("--brief concert -c concert", "Overture: 2 2 - 2"),
+    ("expand -c hiring --brief '2 2 - 2'", ""),
+    ("collapse -c hiring --brief", hiring_list),
+    ("--brief concert -c hiring", "Overture: 2 2 - 2"),
   )
   with_tool(() => {
-    write_file("concert", concert_convention)
     refused = run_command(command, input: input)
     expect refused.exit_code == 2 and refused.stdout == "" and refused.stderr.contains("--brief")
   })
@@ -1070,8 +1055,8 @@ test "a chair keeps its work notes just if collapse would refuse its remark" wit
 
     """
   with_tool(() => {
-    expect run_concert(text, "--brief") == CommandResult { stdout: list }
-    expect run_command("collapse -c concert", input: list) == CommandResult { stdout: "1 1 - 1\n" }
+    expect run_command("concert -c hiring --brief", input: text) == CommandResult { stdout: list }
+    expect run_command("collapse -c hiring", input: list) == CommandResult { stdout: "1 1 - 1\n" }
   })
 }
 
@@ -1089,14 +1074,12 @@ fn brief_solo_list(rules: Convention, title: Str) -> Text? {
   }
 
   if has_control(title) {
-    expect concert.read(rules, line) fails Faults { messages: [control_fault] }
+    expect concert.read(rules, line) fails Faults { messages: ["line 1: {control_fault}"] }
     return none
   }
 
   list_for(rules, concert.read(rules, "{line}\nInterval: 0"), is_brief: true)
 }
-
-fn solo_rules() -> Convention { convention.parse("sections: flute\npic = piccolo") }
 
 const solo_list = "flute: 1 player\n  1. flute, doubling piccolo\n\n1 player in all\n"
 
@@ -1104,7 +1087,7 @@ test "whatever follows a comma in a title, a chair is shortened just if collapse
   start: Text,
   pieces: Pieces,
 ) {
-  rules = solo_rules()
+  rules = solo()
   known = [instrument(["flute"]), instrument(["piccolo", "pic"])]
   title = "Air{start}" + pieces.map(piece => piece.text(known)).join("")
   list = brief_solo_list(rules, title) else return
@@ -1123,11 +1106,9 @@ test "whatever follows a comma in a title, a chair is shortened just if collapse
 
 test "collapse accepts a brief list with any character around an instrument in a title" {
   set_time_limit(120s)
-  rules = solo_rules()
+  rules = solo()
   var tried = 0
-  for code in 0..=0x10ffff {
-    char = Char.of(u32(code)) else continue
-    if unicode.category(char) is :unassigned | :private_use { continue }
+  for char in assigned_chars() {
     list = brief_solo_list(rules, "{char}Air,{char}pic{char}") else continue
     expect list_of(chair_list.read(rules, list)) == solo_list
     tried += 1
@@ -1139,8 +1120,10 @@ test "collapse accepts a brief list with any character around an instrument in a
 test "two works on one line are refused" with scenarios {
   firebird = "Stravinsky: Firebird: 4[1.2.3/pic] 2 [1.English horn] 4, or the suite: 2 2 - 4"
   with_tool(() => {
-    expect run_concert("Symphony: 3 3 - 4Encore: 1 0 - 0\n") == failure(1, ["line 1: {two_works}"])
-    expect run_concert("Overture: 2 2 - 2\n{firebird}\n") == failure(1, ["line 2: {two_works}"])
+    expect run_command("concert -c hiring", input: "Symphony: 3 3 - 4Encore: 1 0 - 0\n")
+      == failure(1, ["line 1: {two_works}"])
+    expect run_command("concert -c hiring", input: "Overture: 2 2 - 2\n{firebird}\n")
+      == failure(1, ["line 2: {two_works}"])
   })
 }
 
@@ -1163,7 +1146,9 @@ test "a title may have a colon and too few numbers to be shorthand" with scenari
     2 players in all
 
     """
-  with_tool(() => { expect run_concert(text) == CommandResult { stdout: list } })
+  with_tool(() => {
+    expect run_command("concert -c hiring", input: text) == CommandResult { stdout: list }
+  })
 }
 
 test "an invisible character doesn't hide the # of a work that's commented out" with scenarios {
@@ -1190,13 +1175,14 @@ test "an invisible character doesn't hide the # of a work that's commented out" 
 
     """
   with_tool(() => {
-    expect run_concert(text, "--staff '1 1 - 0'") == CommandResult { stdout: list }
+    expect run_command("concert -c hiring --staff '1 1 - 0'", input: text)
+      == CommandResult { stdout: list }
   })
 }
 
 test "an invisible character doesn't hide a repeated title" with scenarios {
   with_tool(() => {
-    expect run_concert("Overture: 2 2 - 2\n\u{feff}Overture: 2 2 - 2\n")
+    expect run_command("concert -c hiring", input: "Overture: 2 2 - 2\n\u{feff}Overture: 2 2 - 2\n")
       == failure(1, ["line 2: \"Overture\" is already the title of line 1"])
   })
 }
@@ -1215,15 +1201,15 @@ test "an invisible character isn't ignored at the start of a convention's or a l
 
 test "a title with a control character is refused" with scenarios {
   with_tool(() => {
-    expect run_concert("Overture: 2 2 - 2\nFinale\u{1b}[2J: 2 2 - 4\n")
-      == failure(1, ["line 2: the title has a control character"])
+    expect run_command("concert -c hiring", input: "Overture: 2 2 - 2\nFinale\u{1b}[2J: 2 2 - 4\n")
+      == failure(1, ["line 2: {control_fault}"])
   })
 }
 
 test "no title puts a control character into a list" {
   char = Char(u8(each(0..=0xff)))
   title = each("{char}Air", "A{char}ir", "Air{char}")
-  rules = solo_rules()
+  rules = solo()
   plan = concert.read(rules, "{title}: 1\nInterval: 0") catch _ { return }
   for is_brief in [false, true] {
     expect not list_for(rules, plan, is_brief).replace("\n", "").char_list().any(is_control)
@@ -1232,11 +1218,15 @@ test "no title puts a control character into a list" {
 
 test "a refusal points to a # that cut a title short" with scenarios {
   with_tool(() => {
-    expect run_concert("Overture: 2 2 - 2\nBrahms: Symphony #4: 2 2 - 4\n") == failure(1, [
-      "line 2, Brahms: flute: expected a headcount in plain digits, but found \"Symphony\"",
-      "line 2: {number_hint}",
-    ])
-    expect run_concert("Symphony #5: 2 2 - 2\n") == failure(1, [
+    expect run_command(
+      "concert -c hiring",
+      input: "Overture: 2 2 - 2\nBrahms: Symphony #4: 2 2 - 4\n",
+    )
+      == failure(1, [
+        "line 2, Brahms: flute: expected a headcount in plain digits, but found \"Symphony\"",
+        "line 2: {number_hint}",
+      ])
+    expect run_command("concert -c hiring", input: "Symphony #5: 2 2 - 2\n") == failure(1, [
       "line 1: expected a title, a colon and the work's shorthand",
       "line 1: {number_hint}",
     ])

@@ -1,7 +1,7 @@
 import unicode
-import ./concert_model { WorkPlan, holds_shorthand, line_of, number_hint, two_works }
+import ./concert_model { WorkPlan, control_fault, holds_shorthand, line_of, number_hint, two_works }
 import ./model { Plans, case_of }
-import ./samples { small }
+import ./samples { LineEnd, small }
 
 fn titles(text: Str) -> List<Text> { read(small(), text).map(work => work.title) }
 
@@ -18,7 +18,7 @@ test "a line is parted at its last colon, and its shorthand is read as usual" {
 }
 
 test "blank lines, comments and line breaks are as in a convention" {
-  end = each("\n", "\r\n", "\r", "\u{b}", "\u{c}", "\u{85}", "\u{2028}", "\u{2029}")
+  end = each(LineEnd.all).text
   text = "\u{feff}# Spring{end}{end}Suite in F#: 1 0 0 0 # hired: parts{end}#1: 1{end}B: 0 0 0 1"
   expect titles(text) == ["Suite in F#", "B"]
   expect faults("{text}{end}: 0 0 0 1") == ["line 6: the work has no title"]
@@ -229,9 +229,9 @@ test "a control character takes the place of a line's other faults, but not of s
     Encore: 1 0 0 0 # \u{7}
     """
   expect faults(text) == [
-    "line 1: the title has a control character",
+    "line 1: {control_fault}",
     "line 2: expected a title, a colon and the work's shorthand",
-    "line 3: the title has a control character",
+    "line 3: {control_fault}",
     "line 4: {two_works}",
   ]
 }
