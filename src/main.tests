@@ -1,13 +1,11 @@
 // These tests run the real main on a simulated machine.
 import server/scenarios { CommandResult, run_command, start_command, write_file }
-import ./concert_model {
-  Teams, WorkPlans, concert_of, control_fault, holds_shorthand, number_hint, two_works,
-}
+import ./concert_model { Teams, WorkPlans, concert_of, control_fault, holds_shorthand, two_works }
 import ./model { Piece, Plans, Player, case_of, instrument, instruments_of, section_texts }
 import ./samples { LineEnd, assigned_chars, hiring_convention, small, small_convention, solo }
 
 // Runs the scene on a machine that has two convention files, "house" and "hiring".
-fn with_tool(scene: fn()) {
+pub fn with_tool(scene: fn()) {
   scenarios.run(
     main,
     autostart: false,
@@ -16,7 +14,8 @@ fn with_tool(scene: fn()) {
   )
 }
 
-fn failure(exit_code: Int, lines: [Str]) -> CommandResult {
+// A run that prints these messages, and nothing on standard output.
+pub fn failure(exit_code: Int, lines: [Str]) -> CommandResult {
   CommandResult { exit_code, stderr: lines.map(line => "chairs: {line}\n").join("") }
 }
 
@@ -637,26 +636,6 @@ test "a title may look like a chair, and collapse still accepts the list" with s
   })
 }
 
-test "a faulty programme gets a message for each fault, and no list" with scenarios {
-  with_tool(() => {
-    expect run_command(
-      "concert -c hiring",
-      input: "Overture: 2 2 - 2\nInterval\n\nConcerto: 4[1.2.3/pic] 2[1.2/ca] - 2\n",
-    )
-      == failure(1, [
-        "line 2: expected a title, a colon and the work's shorthand",
-        "line 4, Concerto: flute: the headcount is 4, but 3 chairs are listed",
-        "line 4, Concerto: oboe: chair 2 has \"ca\", which isn't in the convention",
-      ])
-    expect run_command(
-      "concert -c hiring",
-      input: "Fanfare: 0 0 - 4\n# again after the interval\nFanfare : 0 0 - 4\n",
-    ) == failure(1, ["line 3: \"Fanfare\" is already the title of line 1"])
-    expect run_command("concert -c hiring", input: "\n# to come\n")
-      == failure(1, ["the programme has no works"])
-  })
-}
-
 test "a programme that can't be read exits with 2" with scenarios {
   with_tool(() => {
     expect run_command("concert -c hiring gone") == failure(2, ["\"gone\": no such file or folder"])
@@ -1117,76 +1096,6 @@ test "collapse accepts a brief list with any character around an instrument in a
   expect tried > 150_000
 }
 
-test "two works on one line are refused" with scenarios {
-  firebird = "Stravinsky: Firebird: 4[1.2.3/pic] 2 [1.English horn] 4, or the suite: 2 2 - 4"
-  with_tool(() => {
-    expect run_command("concert -c hiring", input: "Symphony: 3 3 - 4Encore: 1 0 - 0\n")
-      == failure(1, ["line 1: {two_works}"])
-    expect run_command("concert -c hiring", input: "Overture: 2 2 - 2\n{firebird}\n")
-      == failure(1, ["line 2: {two_works}"])
-  })
-}
-
-test "a title may have a colon and too few numbers to be shorthand" with scenarios {
-  text = """
-    Tchaikovsky: 1812\tOverture: 1 0 - 1 #2 in the folder, was: 3 3 - 4
-    Dances: 1 - 3: 1 0 - 1
-
-    """
-  list = """
-    # Tchaikovsky: 1812 Overture: 2 players
-    # Dances: 1 - 3: 2 players
-
-    flute: 1 player
-      1. flute
-    oboe: 0 players
-    horn: 1 player
-      1. horn
-
-    2 players in all
-
-    """
-  with_tool(() => {
-    expect run_command("concert -c hiring", input: text) == CommandResult { stdout: list }
-  })
-}
-
-test "an invisible character doesn't hide the # of a work that's commented out" with scenarios {
-  text = """
-    \u{feff}Overture: 1 1 - 0
-    \u{feff}# Fanfare: 0 0 - 4
-     \u{200b} \u{200e}# March: 0 0 - 2
-    \u{2060}
-    \u{ad}Air: 1 1 - 0
-
-    """
-  list = """
-    # Overture: 2 players
-    # Air: 2 players
-    # to hire as extras: 0 players
-
-    flute: 1 player
-      1. flute
-    oboe: 1 player
-      1. oboe
-    horn: 0 players
-
-    2 players in all
-
-    """
-  with_tool(() => {
-    expect run_command("concert -c hiring --staff '1 1 - 0'", input: text)
-      == CommandResult { stdout: list }
-  })
-}
-
-test "an invisible character doesn't hide a repeated title" with scenarios {
-  with_tool(() => {
-    expect run_command("concert -c hiring", input: "Overture: 2 2 - 2\n\u{feff}Overture: 2 2 - 2\n")
-      == failure(1, ["line 2: \"Overture\" is already the title of line 1"])
-  })
-}
-
 test "an invisible character isn't ignored at the start of a convention's or a list's line" {
   expect convention.parse("sections: flute\n\u{200b}# house style") fails BadConvention {
     line_number: 2,
@@ -1199,13 +1108,6 @@ test "an invisible character isn't ignored at the start of a convention's or a l
   }
 }
 
-test "a title with a control character is refused" with scenarios {
-  with_tool(() => {
-    expect run_command("concert -c hiring", input: "Overture: 2 2 - 2\nFinale\u{1b}[2J: 2 2 - 4\n")
-      == failure(1, ["line 2: {control_fault}"])
-  })
-}
-
 test "no title puts a control character into a list" {
   char = Char(u8(each(0..=0xff)))
   title = each("{char}Air", "A{char}ir", "Air{char}")
@@ -1214,21 +1116,4 @@ test "no title puts a control character into a list" {
   for is_brief in [false, true] {
     expect not list_for(rules, plan, is_brief).replace("\n", "").char_list().any(is_control)
   }
-}
-
-test "a refusal points to a # that cut a title short" with scenarios {
-  with_tool(() => {
-    expect run_command(
-      "concert -c hiring",
-      input: "Overture: 2 2 - 2\nBrahms: Symphony #4: 2 2 - 4\n",
-    )
-      == failure(1, [
-        "line 2, Brahms: flute: expected a headcount in plain digits, but found \"Symphony\"",
-        "line 2: {number_hint}",
-      ])
-    expect run_command("concert -c hiring", input: "Symphony #5: 2 2 - 2\n") == failure(1, [
-      "line 1: expected a title, a colon and the work's shorthand",
-      "line 1: {number_hint}",
-    ])
-  })
 }

@@ -1,5 +1,7 @@
 import unicode
+import server/scenarios { CommandResult, run_command }
 import ./concert_model { WorkPlan, control_fault, holds_shorthand, line_of, number_hint, two_works }
+import ./main { failure, with_tool }
 import ./model { Plans, case_of }
 import ./samples { LineEnd, small }
 
@@ -58,9 +60,63 @@ test "every line's faults are reported, and a line with a bad title gets just on
   ]
 }
 
+test "a faulty programme gets a message for each fault, and no list" with scenarios {
+  with_tool(() => {
+    expect run_command(
+      "concert -c hiring",
+      input: "Overture: 2 2 - 2\nInterval\n\nConcerto: 4[1.2.3/pic] 2[1.2/ca] - 2\n",
+    )
+      == failure(1, [
+        "line 2: expected a title, a colon and the work's shorthand",
+        "line 4, Concerto: flute: the headcount is 4, but 3 chairs are listed",
+        "line 4, Concerto: oboe: chair 2 has \"ca\", which isn't in the convention",
+      ])
+    expect run_command(
+      "concert -c hiring",
+      input: "Fanfare: 0 0 - 4\n# again after the interval\nFanfare : 0 0 - 4\n",
+    ) == failure(1, ["line 3: \"Fanfare\" is already the title of line 1"])
+    expect run_command("concert -c hiring", input: "\n# to come\n")
+      == failure(1, ["the programme has no works"])
+  })
+}
+
 test "a programme needs a work" {
   expect faults(each("", "\n \n", "# Overture: 2 2 - 2 0\n")) == ["the programme has no works"]
   expect faults("Interval") == ["line 1: expected a title, a colon and the work's shorthand"]
+}
+
+test "two works on one line are refused" with scenarios {
+  firebird = "Stravinsky: Firebird: 4[1.2.3/pic] 2 [1.English horn] 4, or the suite: 2 2 - 4"
+  with_tool(() => {
+    expect run_command("concert -c hiring", input: "Symphony: 3 3 - 4Encore: 1 0 - 0\n")
+      == failure(1, ["line 1: {two_works}"])
+    expect run_command("concert -c hiring", input: "Overture: 2 2 - 2\n{firebird}\n")
+      == failure(1, ["line 2: {two_works}"])
+  })
+}
+
+test "a title may have a colon and too few numbers to be shorthand" with scenarios {
+  text = """
+    Tchaikovsky: 1812\tOverture: 1 0 - 1 #2 in the folder, was: 3 3 - 4
+    Dances: 1 - 3: 1 0 - 1
+
+    """
+  list = """
+    # Tchaikovsky: 1812 Overture: 2 players
+    # Dances: 1 - 3: 2 players
+
+    flute: 1 player
+      1. flute
+    oboe: 0 players
+    horn: 1 player
+      1. horn
+
+    2 players in all
+
+    """
+  with_tool(() => {
+    expect run_command("concert -c hiring", input: text) == CommandResult { stdout: list }
+  })
 }
 
 // Whatever the second line starts with comes straight after the first's last entry.
@@ -153,6 +209,65 @@ test "a title is refused just if the model finds shorthand in it" (between: List
   }
 }
 
+test "a title with a control character is refused" with scenarios {
+  with_tool(() => {
+    expect run_command("concert -c hiring", input: "Overture: 2 2 - 2\nFinale\u{1b}[2J: 2 2 - 4\n")
+      == failure(1, ["line 2: {control_fault}"])
+  })
+}
+
+test "a control character takes the place of a line's other faults, but not of shorthand in a title" {
+  text = """
+    Air\u{7}: *3
+    Interval\u{7}
+    Air\u{7}: 1 0 0 0
+    Air\u{7}: 1 0 0 0Encore: 1 0 0 0
+    Encore: 1 0 0 0 # \u{7}
+    """
+  expect faults(text) == [
+    "line 1: {control_fault}",
+    "line 2: expected a title, a colon and the work's shorthand",
+    "line 3: {control_fault}",
+    "line 4: {two_works}",
+  ]
+}
+
+test "an invisible character doesn't hide the # of a work that's commented out" with scenarios {
+  text = """
+    \u{feff}Overture: 1 1 - 0
+    \u{feff}# Fanfare: 0 0 - 4
+     \u{200b} \u{200e}# March: 0 0 - 2
+    \u{2060}
+    \u{ad}Air: 1 1 - 0
+
+    """
+  list = """
+    # Overture: 2 players
+    # Air: 2 players
+    # to hire as extras: 0 players
+
+    flute: 1 player
+      1. flute
+    oboe: 1 player
+      1. oboe
+    horn: 0 players
+
+    2 players in all
+
+    """
+  with_tool(() => {
+    expect run_command("concert -c hiring --staff '1 1 - 0'", input: text)
+      == CommandResult { stdout: list }
+  })
+}
+
+test "an invisible character doesn't hide a repeated title" with scenarios {
+  with_tool(() => {
+    expect run_command("concert -c hiring", input: "Overture: 2 2 - 2\n\u{feff}Overture: 2 2 - 2\n")
+      == failure(1, ["line 2: \"Overture\" is already the title of line 1"])
+  })
+}
+
 fn invisible_chars() -> List<Char> {
   var chars = List<Char>()
   for code in 0..=0x10ffff {
@@ -220,20 +335,21 @@ test "an invisible character further along a line is kept" {
     == ["Air", "Air\u{200b}", "Air \u{200e}#2"]
 }
 
-test "a control character takes the place of a line's other faults, but not of shorthand in a title" {
-  text = """
-    Air\u{7}: *3
-    Interval\u{7}
-    Air\u{7}: 1 0 0 0
-    Air\u{7}: 1 0 0 0Encore: 1 0 0 0
-    Encore: 1 0 0 0 # \u{7}
-    """
-  expect faults(text) == [
-    "line 1: {control_fault}",
-    "line 2: expected a title, a colon and the work's shorthand",
-    "line 3: {control_fault}",
-    "line 4: {two_works}",
-  ]
+test "a refusal points to a # that cut a title short" with scenarios {
+  with_tool(() => {
+    expect run_command(
+      "concert -c hiring",
+      input: "Overture: 2 2 - 2\nBrahms: Symphony #4: 2 2 - 4\n",
+    )
+      == failure(1, [
+        "line 2, Brahms: flute: expected a headcount in plain digits, but found \"Symphony\"",
+        "line 2: {number_hint}",
+      ])
+    expect run_command("concert -c hiring", input: "Symphony #5: 2 2 - 2\n") == failure(1, [
+      "line 1: expected a title, a colon and the work's shorthand",
+      "line 1: {number_hint}",
+    ])
+  })
 }
 
 type Digit = Int where 0 <= it <= 9
