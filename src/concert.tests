@@ -1,3 +1,5 @@
+import server/scenarios { run_command }
+import ./main { failure, with_tool }
 import ./samples { small }
 
 // Returns a concert whose works have these flutes, and no other players.
@@ -53,4 +55,22 @@ test "a chair that plays in every work, or differs between two, isn't only in so
   expect first_flute_only_in(["1", "2"]) is none
   expect first_flute_only_in(["1", "0", "1", "1[pic]"]) is none
   expect first_flute_only_in(["1[1/pic/afl]", "0", "1[1/afl/pic]"]) is none
+}
+
+test "the staff's faults come before the programme's" with scenarios {
+  staff = "--staff '2 3[1.Eh] - 4'"
+  fault = "staff: oboe: the headcount is 3, but 2 chairs are listed"
+  with_tool(() => {
+    expect run_command("concert -c hiring {staff}", input: "Overture: 2 2 - 2\n")
+      == failure(1, [fault])
+    expect run_command("concert -c hiring {staff}", input: ": 2 2 - 2")
+      == failure(1, [fault, "line 1: the work has no title"])
+    expect run_command("concert -c hiring {staff}")
+      == failure(1, [fault, "the programme has no works"])
+    expect run_command("concert -c hiring {staff} gone")
+      == failure(2, ["\"gone\": no such file or folder"])
+    expect run_command("concert -c hiring --staff ''", input: "Overture: 2 2 - 2") == failure(1, [
+      "staff: flute: the shorthand ends before its entry. Write 0 for any section that has no players",
+    ])
+  })
 }

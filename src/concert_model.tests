@@ -42,6 +42,13 @@ pub const two_works = "the title holds shorthand, but each work needs a line of 
 pub const control_fault = "the title has a control character"
 pub const number_hint = `a # after a space starts a comment, so write "No. 5" and not "#5"`
 
+pub fn is_control(char: Char) -> Bool { Int(char) is 0..=0x1f | 0x7f..=0x9f }
+
+// A tab counts as a space.
+pub fn has_control(title: Str) -> Bool {
+  title.char_list().any(char => is_control(char) and char != '\t')
+}
+
 // Whether a title, as it would be printed, has a colon and then this many headcounts.
 pub fn holds_shorthand(title: Str, sections: Int) -> Bool {
   (_, some(rest)) = title.cut(':') else return false

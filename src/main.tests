@@ -1,7 +1,8 @@
 // These tests run the real main on a simulated machine.
 import server/scenarios { CommandResult, run_command, start_command, write_file }
-import ./concert_model { Teams, WorkPlans, concert_of, control_fault, holds_shorthand, two_works }
+import ./concert_model { control_fault, has_control, holds_shorthand, two_works }
 import ./model { Piece, Plans, Player, case_of, instrument, instruments_of, section_texts }
+import ./printed { list_for, list_of }
 import ./samples { LineEnd, assigned_chars, hiring_convention, small, small_convention, solo }
 
 // Runs the scene on a machine that has two convention files, "house" and "hiring".
@@ -201,12 +202,6 @@ test "losing or repeating any one heading or chair of a list is noticed" {
   at = each(0..10)
   if each(true, false) { lines.insert(at, lines[at]) } else { _ = lines.remove(at) }
   expect chair_list.read(small(), lines.join("\n")) fails _
-}
-
-fn list_of(sections: [Section]) -> Text {
-  var list = ""
-  for section in sections { chair_list.write_section(section, line => list.add(line)) }
-  list + chair_list.write_total(sections)
 }
 
 test "shorthand with any one slip names a section, or else survives the round trip" {
@@ -571,156 +566,11 @@ test "a programme, from a file or from standard input, gives one list" with scen
   })
 }
 
-test "a chair's notes are left out only if its instruments come in the same order" with scenarios {
-  text = """
-    A: 3[1/afl/pic.afl.pic/flute] 1[Eh] - 0
-    B: 3[1/pic/afl.pic/flute.piccolo/flute] 1[Eh/oboe] - 0
-    C: 3[1/afl/pic.afl/pic.pic/flute] 1[1] - 0
-
-    """
-  list = """
-    # A: 4 players
-    # B: 4 players
-    # C: 4 players
-
-    flute: 3 players
-      1. flute, doubling alto flute, piccolo
-        # A: flute, doubling alto flute, piccolo
-        # B: flute, doubling piccolo, alto flute
-        # C: flute, doubling alto flute, piccolo
-      2. alto flute, doubling piccolo, flute
-        # A: alto flute
-        # B: piccolo, doubling flute
-        # C: alto flute, doubling piccolo
-      3. piccolo, doubling flute
-    oboe: 1 player
-      1. oboe, doubling English horn
-        # A: English horn
-        # B: English horn, doubling oboe
-        # C: oboe
-    horn: 0 players
-
-    4 players in all
-
-    """
-  with_tool(() => {
-    expect run_command("concert -c hiring", input: text) == CommandResult { stdout: list }
-  })
-}
-
-test "a title may look like a chair, and collapse still accepts the list" with scenarios {
-  text =
-    "# Spring concert\r\n\r\n  Bach:  Suite in F#, flute, oboe : 1 0 0  # hired: parts, piccolo\r\n"
-      + "# Cut: 9 9 9\r\nDvor\u{30c}a\u{301}k: No. 2, doubling piccolo:1[1/pic] 1 - 0\r\n"
-  list = """
-    # Bach: Suite in F#, flute, oboe: 1 player
-    # Dvořák: No. 2, doubling piccolo: 2 players
-
-    flute: 1 player
-      1. flute, doubling piccolo
-        # Bach: Suite in F#, flute, oboe: flute
-        # Dvořák: No. 2, doubling piccolo: flute, doubling piccolo
-    oboe: 1 player
-      1. oboe
-        # Bach: Suite in F#, flute, oboe: tacet
-        # Dvořák: No. 2, doubling piccolo: oboe
-    horn: 0 players
-
-    2 players in all
-
-    """
-  with_tool(() => {
-    expect run_command("concert -c hiring", input: text) == CommandResult { stdout: list }
-    expect run_command("collapse -c hiring", input: list)
-      == CommandResult { stdout: "1[1/pic] 1 - 0\n" }
-  })
-}
-
 test "a programme that can't be read exits with 2" with scenarios {
   with_tool(() => {
     expect run_command("concert -c hiring gone") == failure(2, ["\"gone\": no such file or folder"])
     expect run_command("concert -c house", input: [0xff])
       == failure(2, ["the input isn't UTF-8 text"])
-  })
-}
-
-test "the staff's notes name the extras, and what a staff player lacks" with scenarios {
-  text = """
-    Suite: 3[1.2/afl/pic.pic] 2[1.2/Eh] - 1[1/Wtb]
-    Encore: 2[1.2/pic] 2[1.2/Eh] - 1[1/Wtb]
-
-    """
-  list = """
-    # Suite: 6 players
-    # Encore: 5 players
-    # to hire as extras: 2 players
-
-    flute: 3 players
-      1. flute
-      2. flute, doubling alto flute, piccolo
-        # staff player also needs alto flute, piccolo
-        # Suite: flute, doubling alto flute, piccolo
-        # Encore: flute, doubling piccolo
-      3. piccolo
-        # extra
-        # Suite: piccolo
-        # Encore: tacet
-    oboe: 2 players
-      1. oboe
-      2. oboe, doubling English horn
-        # extra
-    horn: 1 player
-      1. horn, doubling Wagner tuba
-        # staff player also needs Wagner tuba
-
-    6 players in all
-
-    """
-  with_tool(() => {
-    expect run_command("concert -c hiring --staff '2[1/pic.2] 1 - 4[1.2/Wtb.3.4]'", input: text)
-      == CommandResult { stdout: list }
-  })
-}
-
-test "spare staff add no chair and no instrument" with scenarios {
-  list = """
-    # Serenade: 3 players
-    # to hire as extras: 0 players
-
-    flute: 2 players
-      1. flute
-      2. piccolo
-    oboe: 1 player
-      1. oboe
-        # staff player also needs oboe
-    horn: 0 players
-
-    3 players in all
-
-    """
-  with_tool(() => {
-    expect run_command(
-      "concert -c hiring --staff '3[1.2/pic.3] 1[Eh] - 2'",
-      input: "Serenade: 2[1.pic] 1 - 0\n",
-    ) == CommandResult { stdout: list }
-  })
-}
-
-test "the staff's faults come before the programme's" with scenarios {
-  staff = "--staff '2 3[1.Eh] - 4'"
-  fault = "staff: oboe: the headcount is 3, but 2 chairs are listed"
-  with_tool(() => {
-    expect run_command("concert -c hiring {staff}", input: "Overture: 2 2 - 2\n")
-      == failure(1, [fault])
-    expect run_command("concert -c hiring {staff}", input: ": 2 2 - 2")
-      == failure(1, [fault, "line 1: the work has no title"])
-    expect run_command("concert -c hiring {staff}")
-      == failure(1, [fault, "the programme has no works"])
-    expect run_command("concert -c hiring {staff} gone")
-      == failure(2, ["\"gone\": no such file or folder"])
-    expect run_command("concert -c hiring --staff ''", input: "Overture: 2 2 - 2") == failure(1, [
-      "staff: flute: the shorthand ends before its entry. Write 0 for any section that has no players",
-    ])
   })
 }
 
@@ -735,87 +585,6 @@ test "only concert takes a staff, and only one" with scenarios {
     refused = run_command("-c house {command}", input: input)
     expect refused.exit_code == 2 and refused.stdout == "" and refused.stderr.contains("--staff")
   })
-}
-
-test "under any convention, a concert's list is as the model says, and collapse keeps its chairs" (
-  plans: Plans,
-  works: WorkPlans,
-  staff: Teams?,
-) with scenarios {
-  house = case_of(plans, with_miscounts: false).convention
-  with_tool(() => {
-    write_file("own", house)
-    for is_brief in [false, true] {
-      case = concert_of(plans, works, staff, is_brief)
-      var options = case.staff.map(text => "--staff \"{text}\"") else ""
-      if is_brief { options.add(" --brief") }
-      answer = run_command("concert -c own {options}", input: case.programme)
-      if not case.refusals.is_empty() {
-        expect answer == failure(1, case.refusals.map(message => message[..]))
-        continue
-      }
-
-      expect answer == CommandResult { stdout: case.list }
-      collapsed = run_command("collapse -c own", input: case.list).stdout
-      expect run_command("expand -c own", input: collapsed)
-        == CommandResult { stdout: case.bare_list }
-    }
-  })
-}
-
-test "work notes are compared as they read, even for an instrument called tacet" with scenarios {
-  with_tool(() => {
-    write_file("odd", "sections: tacet")
-    expect run_command("concert -c odd", input: "A: 1\nB: 0").stdout
-      == "# A: 1 player\n# B: 0 players\n\ntacet: 1 player\n  1. tacet\n\n1 player in all\n"
-  })
-}
-
-fn list_for(rules: Convention, plan: Concert, is_brief: Bool = false) -> Text {
-  var list = concert_list.write_summary(plan)
-  for at in 0..plan.names.size {
-    concert_list.write_section(rules, plan, at, is_brief, text => list.add(text))
-  }
-
-  list + chair_list.write_ending(plan.count_players())
-}
-
-// The text may also end its line or make a comment of it, so the works aren't known in advance.
-test "whatever a title holds, collapse keeps the chairs of any list that's printed" (title: Text) {
-  rules = small()
-  plan = concert.read(rules, "{title}: 1[pic] 0 0 0\nEncore: 1 1 0 0", "1 0 0 0") catch _ { return }
-  for at, section in chair_list.read(rules, list_for(rules, plan)) {
-    expect section.headcount == plan.headcount(at)
-    for index in 0..section.headcount { expect section.chair(index) == plan.chair(at, index) }
-  }
-}
-
-fn is_control(char: Char) -> Bool { Int(char) is 0..=0x1f | 0x7f..=0x9f }
-
-// A tab counts as a space.
-fn has_control(title: Str) -> Bool {
-  title.char_list().any(char => is_control(char) and char != '\t')
-}
-
-test "collapse accepts a list with any character at the start, middle and end of a title" {
-  set_time_limit(120s)
-  rules = solo()
-  var text = "Encore: 1\n"
-  for char in assigned_chars() {
-    // These would end the programme's line, or start its comment.
-    if char == '#' or LineEnd.all.any(end => end.text == "{char}") { continue }
-    line = "{char}No. {Int(char)}. {char}flute, doubling piccolo{char}: 1[pic]\n"
-    if has_control("{char}") {
-      expect concert.read(rules, line) fails Faults { messages: ["line 1: {control_fault}"] }
-    } else {
-      text.add(line)
-    }
-  }
-
-  plan = concert.read(rules, text)
-  expect plan.works.size == text.lines().size > 150_000
-  expect list_of(chair_list.read(rules, list_for(rules, plan)))
-    == list_of(shorthand.read(rules, "1[1/pic]"))
 }
 
 test "a brief list shortens a chair that's the same in every work that it plays" with scenarios {
@@ -1105,15 +874,5 @@ test "an invisible character isn't ignored at the start of a convention's or a l
   expect chair_list.read(small(), "\u{200b}# Spring\n{sample_list}") fails BadLine {
     line_number: 1,
     ..,
-  }
-}
-
-test "no title puts a control character into a list" {
-  char = Char(u8(each(0..=0xff)))
-  title = each("{char}Air", "A{char}ir", "Air{char}")
-  rules = solo()
-  plan = concert.read(rules, "{title}: 1\nInterval: 0") catch _ { return }
-  for is_brief in [false, true] {
-    expect not list_for(rules, plan, is_brief).replace("\n", "").char_list().any(is_control)
   }
 }

@@ -1,0 +1,21 @@
+// Lists as the program's own writers give them, for tests that don't run the whole command.
+import ./chair_list
+import ./concert { Concert }
+import ./concert_list
+import ./convention { Convention }
+import ./seating { Section }
+
+pub fn list_of(sections: [Section]) -> Text {
+  var list = ""
+  for section in sections { chair_list.write_section(section, line => list.add(line)) }
+  list + chair_list.write_total(sections)
+}
+
+pub fn list_for(rules: Convention, plan: Concert, is_brief: Bool = false) -> Text {
+  var list = concert_list.write_summary(plan)
+  for at in 0..plan.names.size {
+    concert_list.write_section(rules, plan, at, is_brief, text => list.add(text))
+  }
+
+  list + chair_list.write_ending(plan.count_players())
+}
