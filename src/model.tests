@@ -193,8 +193,13 @@ pub table Phrase | before: Str          | after: Str | could_double: Bool {
 
 // A comma in a comment, and what follows it. The numbers choose as a Player's do.
 pub data Piece { phrase: Phrase, choice: u8, spelling: u8 }
+pub type Pieces = List<Piece> where it.size <= 4
 
 pub fn Piece.text(self, known: [Instrument]) -> Text {
   words = known[Int(@choice) % known.size].words
   ",{@phrase.before}{words[Int(@spelling) % words.size].typed}{@phrase.after}"
+}
+
+pub fn early_comment_reason(line_number: Int) -> Text {
+  "line {line_number} may have a doubling in its comment, but a comment goes after all the doublings"
 }
