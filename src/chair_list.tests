@@ -1,4 +1,8 @@
-import ./samples { small }
+import server/scenarios { CommandResult, run_command }
+import ./main { failure, with_tool }
+import ./model { Plans, case_of }
+import ./printed { list_of }
+import ./samples { edited, hiring_list, marks, sample_list, small }
 import ./seating { Refusal, Refusals }
 
 // Every section but the flutes.
@@ -34,6 +38,13 @@ test "a lost or added line is blamed on its section, and not on the total" {
     == "flute: the headcount is 0, but 1 chair is listed"
 }
 
+test "losing or repeating any one heading or chair of a list is noticed" {
+  var lines = sample_list.lines()
+  at = each(0..10)
+  if each(true, false) { lines.insert(at, lines[at]) } else { _ = lines.remove(at) }
+  expect read(small(), lines.join("\n")) fails _
+}
+
 test "one chair can't be on two lines" {
   expect refused("flute: 2 players\n1. flute\n1. piccolo\n{others}")
     == "flute: chair 2 is numbered 1, but chairs count up from 1"
@@ -67,6 +78,18 @@ test "a line that isn't a chair is never skipped" {
   expect refused("{line}\n{others}") == "line 1: expected a heading such as \"flute: 2 players\""
 }
 
+test "a mark that's attached to a chair's word is refused, and never hides the rest of the line" {
+  before = "flute: 0\noboe: 1\n1. "
+  chair = "English horn, doubling oboe, alto flute"
+  after = "\nhorn: 0\ntuba: 0\n"
+  expect read(small(), before + chair + after)[1].chair(0).instruments.size == 3
+  at = each(1..=chair.size)
+  if chair[at - 1] == ' ' { return }
+  for mark in marks() {
+    expect read(small(), "{before}{chair[..at]}{mark}{chair[at..]}{after}") fails _
+  }
+}
+
 test "reading stops at a comment that may hold a doubling, even one that the chair has" {
   comment = each("#, flute", "# Ann, pic", "# Ann,, doubling piccolo,", "# Ann # booked, afl")
   expect refused("flute: 2 players\n1. flute, doubling piccolo {comment}\nharp: 1\n")
@@ -90,4 +113,46 @@ test "the total counts a doubling player once, and comes last" {
   expect refused("{list}3 players in all")
     == "line 7: the total is 3, but the sections have 2 players"
   expect refused("{list}2 players in all\n1. tuba") == "line 8: nothing can follow the total"
+}
+
+test "a total may have leading zeros" with scenarios {
+  nobody = "flute: 0 players\noboe: 0 players\nhorn: 0 players\n\n00 players in all\n"
+  with_tool(() => {
+    expect run_command("collapse -c hiring", input: edited(hiring_list, [
+      (11, "06 players in all"),
+    ])) == CommandResult { stdout: "3[1.2.3/pic] 2 - 1\n" }
+    expect run_command("collapse -c hiring", input: nobody) == CommandResult { stdout: "0 0 - 0\n" }
+    expect run_command("collapse -c hiring", input: edited(hiring_list, [
+      (11, "060 players in all"),
+    ])) == failure(1, ["line 11: the total is 060, but the sections have 6 players"])
+  })
+}
+
+// Returns a printed list with zeros before each headcount and chair's number, and with no total.
+fn padded_sections(list: Str, zeros: Str) -> Text {
+  lines = list.lines()
+  lines[..lines.size - 1].join("\n").replace(": ", ": {zeros}").replace("\n  ", "\n  {zeros}")
+}
+
+test "a list is accepted just if any total has the right value, whatever zeros lead its numbers" (
+  plans: Plans,
+  zero_count: u8,
+  other: u8,
+) {
+  case = case_of(plans, with_miscounts: false)
+  rules = convention.parse(case.convention)
+  zeros = "0".repeat(zero_count)
+  sections = padded_sections(case.texts.listed, zeros)
+  expect list_of(read(rules, sections)) == case.texts.listed
+
+  lines = case.texts.listed.lines()
+  players = i128(lines.count(line => line.starts_with(" ")))
+  for total in [players, 0, players + 1, players * 10, players + (i128(1) << 64), i128(other)] {
+    list = "{sections}\n{zeros}{total} players in all\n"
+    if total == players {
+      expect list_of(read(rules, list)) == case.texts.listed
+    } else {
+      expect read(rules, list) fails BadLine { line_number: lines.size, .. }
+    }
+  }
 }

@@ -1,10 +1,10 @@
 // These tests run the real main on a simulated machine.
 import server/scenarios { CommandResult, run_command, start_command, write_file }
-import ./model {
-  Pieces, Plans, Player, case_of, early_comment_reason, instrument, instruments_of, section_texts,
-}
+import ./model { Plans, Player, case_of, instrument, section_texts }
 import ./printed { list_of }
-import ./samples { LineEnd, hiring_convention, small, small_convention }
+import ./samples {
+  LineEnd, hiring_convention, hiring_list, marks, sample_list, small, small_convention,
+}
 
 // Runs the scene on a machine that has two convention files, "house" and "hiring".
 pub fn with_tool(scene: fn()) {
@@ -20,22 +20,6 @@ pub fn with_tool(scene: fn()) {
 pub fn failure(exit_code: Int, lines: [Str]) -> CommandResult {
   CommandResult { exit_code, stderr: lines.map(line => "chairs: {line}\n").join("") }
 }
-
-const sample_list = """
-  flute: 3 players
-    1. flute
-    2. flute
-    3. flute, doubling piccolo
-  oboe: 2 players
-    1. oboe
-    2. English horn, doubling oboe, alto flute
-  horn: 1 player
-    1. horn
-  tuba: 0 players
-
-  6 players in all
-
-  """
 
 test "shorthand is expanded from an argument or from standard input" with scenarios {
   text = "3[1.2.3/piccolo] 2[1.Eh/oboe/afl] - 1 0"
@@ -198,13 +182,6 @@ test "names that look like the list's own words survive the round trip" with sce
   })
 }
 
-test "losing or repeating any one heading or chair of a list is noticed" {
-  var lines = sample_list.lines()
-  at = each(0..10)
-  if each(true, false) { lines.insert(at, lines[at]) } else { _ = lines.remove(at) }
-  expect chair_list.read(small(), lines.join("\n")) fails _
-}
-
 test "shorthand with any one slip names a section, or else survives the round trip" {
   rules = small()
   text = "3[1.2/afl.pic/fl] 2 - 2[1.2/tuba] 0"
@@ -249,11 +226,6 @@ test "a horn in F# is never taken for a horn in F" with scenarios {
   })
 }
 
-// Every visible ASCII character, and some others that a librarian might type in a name.
-fn marks() -> List<Char> {
-  List.filled_by(94, i => Char(u8(33 + i))) + "♯♭＃’é笛\u{301}".char_list()
-}
-
 test "a convention keeps the whole of a name, whatever mark is in it, or else refuses it" {
   name = "horn in F"
   at = each(1..=name.size)
@@ -263,18 +235,6 @@ test "a convention keeps the whole of a name, whatever mark is in it, or else re
     whole = convention.tidy(typed)
     rules = convention.parse("sections: tuba\nhn = {typed}") catch _ { continue }
     expect rules.instrument("hn") == whole
-  }
-}
-
-test "a mark that's attached to a chair's word is refused, and never hides the rest of the line" {
-  before = "flute: 0\noboe: 1\n1. "
-  chair = "English horn, doubling oboe, alto flute"
-  after = "\nhorn: 0\ntuba: 0\n"
-  expect chair_list.read(small(), before + chair + after)[1].chair(0).instruments.size == 3
-  at = each(1..=chair.size)
-  if chair[at - 1] == ' ' { return }
-  for mark in marks() {
-    expect chair_list.read(small(), "{before}{chair[..at]}{mark}{chair[at..]}{after}") fails _
   }
 }
 
@@ -326,183 +286,6 @@ test "a line has the same number, however the lines before it end" with scenario
     expect run_command("collapse -c house", input: list)
       == failure(1, ["line 12: the total is 9, but the sections have 6 players"])
   })
-}
-
-const hiring_list = """
-  flute: 3 players
-    1. flute
-    2. flute
-    3. flute, doubling piccolo
-  oboe: 2 players
-    1. oboe
-    2. oboe
-  horn: 1 player
-    1. horn
-
-  6 players in all
-
-  """
-
-// Returns the text with other lines in the place of those that have these numbers.
-fn edited(text: Str, edits: [(Int, Str)]) -> Text {
-  var lines = text.lines().map(line => "{line}\n")
-  for (line_number, line) in edits { lines[line_number - 1] = "{line}\n" }
-  lines.join("")
-}
-
-test "a comment that may hold a doubling is refused" with scenarios {
-  (section, line_number, line) = each(
-    ("flute", 4, "  3. flute # Ann, doubling piccolo"),
-    ("flute", 4, "  3. flute, doubling piccolo # hired, alto flute"),
-    ("oboe", 7, "  2. oboe #2, Lee,doubling   Eh # paid"),
-  )
-  with_tool(() => {
-    expect run_command("collapse -c hiring", input: edited(hiring_list, [(line_number, line)]))
-      == failure(1, ["{section}: {early_comment_reason(line_number)}"])
-  })
-}
-
-test "any other comment is a remark" with scenarios {
-  on_chairs = edited(hiring_list, [
-    (2, "  1. flute # Lee, Ann"),
-    (3, "  2. flute # piccolo"),
-    (4, "  3. flute, doubling piccolo # Ann, doubling fee agreed"),
-    (6, "  1. oboe # Ann doubling piccolo"),
-    (7, "  2. oboe # Lee, English horn not needed"),
-  ])
-  elsewhere = edited(hiring_list, [
-    (1, "flute: 3 players # one, doubling piccolo"),
-    (4, "  3. flute, doubling piccolo\n  # 4. flute, doubling alto flute"),
-    (11, "6 players in all # to hire, piccolo"),
-  ])
-  list = each(on_chairs, elsewhere)
-  with_tool(() => {
-    expect run_command("collapse -c hiring", input: list)
-      == CommandResult { stdout: "3[1.2.3/pic] 2 - 1\n" }
-  })
-}
-
-// Returns a comment that holds the text, with spaces for anything that would end its line.
-fn comment_of(text: Str) -> Text {
-  var comment = " #{text}"
-  for end in LineEnd.all { comment = comment.replace(end.text, " ") }
-  comment
-}
-
-// Returns the section of the last heading above a line of a printed list.
-fn section_above(lines: [Str], index: Int) -> Text {
-  heading = lines[..index].last_where(line => line.has(':')) else panic("a heading comes first")
-  heading.cut(':').0
-}
-
-test "under any convention, a comment before any comma of a chair's line is refused" (
-  plans: Plans,
-  remark: Text,
-) {
-  case = case_of(plans, with_miscounts: false)
-  rules = convention.parse(case.convention)
-  lines = case.texts.listed.lines()
-  for index, line in lines {
-    for at, byte in line.bytes {
-      if byte != ',' { continue }
-      list = edited(case.texts.listed, [(index + 1, line[..at] + comment_of(remark) + line[at..])])
-      expect chair_list.read(rules, list) fails Refusal {
-        section: section_above(lines, index),
-        reason: early_comment_reason(index + 1),
-      }
-    }
-  }
-}
-
-test "a comment with no comma, at the end of any line, changes nothing" (
-  plans: Plans,
-  remark: Text,
-) {
-  case = case_of(plans, with_miscounts: false)
-  name = instruments_of(plans)[0].title()
-  for text in [
-    remark.replace(",", ""),
-    name,
-    " doubling {name}",
-    "{remark.replace(",", "")} # {name}",
-  ] {
-    ending = "{comment_of(text)}\n"
-    rules = convention.parse(case.convention.replace("\n", ending))
-    sections = chair_list.read(rules, case.texts.listed.replace("\n", ending))
-    expect list_of(sections) == case.texts.listed
-  }
-}
-
-test "a comment is refused just if it's on a chair's line and could hold a doubling" (
-  plans: Plans,
-  pieces: Pieces,
-  position: u8,
-) {
-  case = case_of(plans, with_miscounts: false)
-  known = instruments_of(plans)
-  comment = " # Ann" + pieces.map(piece => piece.text(known)).join("")
-  rules = convention.parse(case.convention.replace("\n", "{comment}\n"))
-
-  // Every line that isn't a chair's gets the comment, and so does the chosen one.
-  lines = case.texts.listed.lines()
-  chosen = Int(position) % lines.size
-  var list = ""
-  for index, line in lines {
-    list.add(
-      if index == chosen or not line.starts_with(" ") { "{line}{comment}\n" } else { "{line}\n" }
-    )
-  }
-
-  if lines[chosen].starts_with(" ") and pieces.any(piece => piece.phrase.could_double) {
-    expect chair_list.read(rules, list) fails Refusal {
-      section: section_above(lines, chosen),
-      reason: early_comment_reason(chosen + 1),
-    }
-  } else {
-    expect list_of(chair_list.read(rules, list)) == case.texts.listed
-  }
-}
-
-test "a total may have leading zeros" with scenarios {
-  nobody = "flute: 0 players\noboe: 0 players\nhorn: 0 players\n\n00 players in all\n"
-  with_tool(() => {
-    expect run_command("collapse -c hiring", input: edited(hiring_list, [
-      (11, "06 players in all"),
-    ])) == CommandResult { stdout: "3[1.2.3/pic] 2 - 1\n" }
-    expect run_command("collapse -c hiring", input: nobody) == CommandResult { stdout: "0 0 - 0\n" }
-    expect run_command("collapse -c hiring", input: edited(hiring_list, [
-      (11, "060 players in all"),
-    ])) == failure(1, ["line 11: the total is 060, but the sections have 6 players"])
-  })
-}
-
-// Returns a printed list with zeros before each headcount and chair's number, and with no total.
-fn padded_sections(list: Str, zeros: Str) -> Text {
-  lines = list.lines()
-  lines[..lines.size - 1].join("\n").replace(": ", ": {zeros}").replace("\n  ", "\n  {zeros}")
-}
-
-test "a list is accepted just if any total has the right value, whatever zeros lead its numbers" (
-  plans: Plans,
-  zero_count: u8,
-  other: u8,
-) {
-  case = case_of(plans, with_miscounts: false)
-  rules = convention.parse(case.convention)
-  zeros = "0".repeat(zero_count)
-  sections = padded_sections(case.texts.listed, zeros)
-  expect list_of(chair_list.read(rules, sections)) == case.texts.listed
-
-  lines = case.texts.listed.lines()
-  players = i128(lines.count(line => line.starts_with(" ")))
-  for total in [players, 0, players + 1, players * 10, players + (i128(1) << 64), i128(other)] {
-    list = "{sections}\n{zeros}{total} players in all\n"
-    if total == players {
-      expect list_of(chair_list.read(rules, list)) == case.texts.listed
-    } else {
-      expect chair_list.read(rules, list) fails BadLine { line_number: lines.size, .. }
-    }
-  }
 }
 
 test "a chair's number is its place in the brackets, and not its part" with scenarios {

@@ -16,6 +16,23 @@ pub fn small() -> Convention {
   convention.parse(small_convention) catch _ { panic("the sample convention is valid") }
 }
 
+// A list under the small convention.
+pub const sample_list = """
+  flute: 3 players
+    1. flute
+    2. flute
+    3. flute, doubling piccolo
+  oboe: 2 players
+    1. oboe
+    2. English horn, doubling oboe, alto flute
+  horn: 1 player
+    1. horn
+  tuba: 0 players
+
+  6 players in all
+
+  """
+
 pub const hiring_convention = """
   sections: flute, oboe
   sections: horn
@@ -23,6 +40,21 @@ pub const hiring_convention = """
   afl = alto flute
   Eh = English horn
   Wtb = Wagner tuba
+  """
+
+pub const hiring_list = """
+  flute: 3 players
+    1. flute
+    2. flute
+    3. flute, doubling piccolo
+  oboe: 2 players
+    1. oboe
+    2. oboe
+  horn: 1 player
+    1. horn
+
+  6 players in all
+
   """
 
 pub fn solo() -> Convention {
@@ -52,4 +84,16 @@ pub fn assigned_chars() -> List<Char> {
   }
 
   chars
+}
+
+// Every visible ASCII character, and some others that a librarian might type in a name.
+pub fn marks() -> List<Char> {
+  List.filled_by(94, i => Char(u8(33 + i))) + "♯♭＃’é笛\u{301}".char_list()
+}
+
+// Returns the text with other lines in the place of those that have these numbers.
+pub fn edited(text: Str, edits: [(Int, Str)]) -> Text {
+  var lines = text.lines().map(line => "{line}\n")
+  for (line_number, line) in edits { lines[line_number - 1] = "{line}\n" }
+  lines.join("")
 }
