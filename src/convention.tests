@@ -1,4 +1,6 @@
-import ./samples { assigned_chars }
+import server/scenarios { run_command, write_file }
+import ./main { failure, with_tool }
+import ./samples { assigned_chars, marks }
 
 fn mistake_in(text: Str) -> (Int?, Text)? {
   _ = parse(text) catch e { return (e.line_number, e.mistake.message()) }
@@ -53,6 +55,33 @@ test "a name may hold an invisible character, which makes it another name" {
 test "a name that the shorthand or the list couldn't hold is refused" {
   name = each("", "2", "1st", "-", "picc.", "a/b", "a[", "a]", "a,b", "a:b", "a=b", "a\u{1b}b")
   expect parse("x = {name}") fails BadConvention { line_number: 1, mistake: :bad_name(name) }
+}
+
+test "a horn in F# is never taken for a horn in F" with scenarios {
+  natural = "sections: horn\nhnF = horn in F\nWtb = Wagner tuba\n"
+  with_tool(() => {
+    write_file("natural", natural)
+    write_file("sharp", "{natural}hnFs = horn in F#\n")
+    expect run_command("expand -c sharp '2[hnF.hnFs]'") == failure(2, [
+      "sharp, line 4: \"horn in F#\" can't be a name, which starts with a letter and has none of []./,:=#",
+    ])
+
+    list = "horn: 1 player\n1. horn in F#, doubling Wagner tuba\n"
+    expect run_command("collapse -c natural", input: list)
+      == failure(1, ["horn: chair 1 has \"horn in F#\", which isn't in the convention"])
+  })
+}
+
+test "a convention keeps the whole of a name, whatever mark is in it, or else refuses it" {
+  name = "horn in F"
+  at = each(1..=name.size)
+  if name[at - 1] == ' ' { return }
+  for mark in marks() {
+    typed = "{name[..at]}{mark}{name[at..]}"
+    whole = tidy(typed)
+    rules = parse("sections: tuba\nhn = {typed}") catch _ { continue }
+    expect rules.instrument("hn") == whole
+  }
 }
 
 test "a convention needs sections, each listed once, and no other kind of line" {

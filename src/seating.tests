@@ -1,3 +1,6 @@
+import server/scenarios { run_command, write_file }
+import ./main { failure, with_tool }
+import ./model { Plans, case_of }
 import ./samples { small }
 
 fn chair(number: Int?, take words: List<Text>) -> WrittenChair { WrittenChair { number, words } }
@@ -35,6 +38,13 @@ test "a chair that leaves something to be guessed is refused" {
   expect reason_for(flutes(1, [chair(1, ["flute", "pic", "picc"])])) == "chair 1 has piccolo twice"
 }
 
+test "a chair's number is its place in the brackets, and not its part" with scenarios {
+  with_tool(() => {
+    expect run_command("expand -c house '3[1.pic.2] 0 - 0 0'")
+      == failure(1, ["flute: chair 3 is numbered 2, but chairs count up from 1"])
+  })
+}
+
 test "every section at fault is named" {
   entries = [
     flutes(1, []),
@@ -48,6 +58,18 @@ test "every section at fault is named" {
       refusal("horn", "the headcount is 0, but 1 chair is listed"),
     ],
   }
+}
+
+test "under any convention, both commands name just the miscounted sections" (plans: Plans)
+    with scenarios {
+  case = case_of(plans, with_miscounts: true)
+  if case.refusals.is_empty() { return }
+  refused = failure(1, case.refusals.map(message => message[..]))
+  with_tool(() => {
+    write_file("own", case.convention)
+    expect run_command("expand -c own", input: case.texts.typed) == refused
+    expect run_command("collapse -c own", input: case.texts.listed) == refused
+  })
 }
 
 test "the largest headcounts add up exactly" {

@@ -1,0 +1,105 @@
+// From shorthand to a list and back, with good input and with damaged input.
+import server/scenarios { CommandResult, run_command, write_file }
+import ./chair_list
+import ./convention
+import ./main { with_tool }
+import ./model { Plans, Player, case_of, instrument, section_texts }
+import ./printed { list_of }
+import ./samples { sample_list, small }
+import ./seating { Refusal, Refusals }
+import ./shorthand
+
+test "any orchestra goes to a list and back as the model says" (
+  flutes: List<Player>,
+  oboes: List<Player>,
+  horns: List<Player>,
+  tubas: List<Player>,
+) with scenarios {
+  known = [
+    instrument(["flute", "fl"]),
+    instrument(["oboe"]),
+    instrument(["horn"]),
+    instrument(["tuba"]),
+    instrument(["piccolo", "pic", "picc"]),
+    instrument(["alto flute", "afl"]),
+    instrument(["English horn", "Eh"]),
+  ]
+
+  a = section_texts(known, known[0], flutes, flutes.size)
+  b = section_texts(known, known[1], oboes, oboes.size)
+  c = section_texts(known, known[2], horns, horns.size)
+  d = section_texts(known, known[3], tubas, tubas.size)
+  total = flutes.size + oboes.size + horns.size + tubas.size
+  list = "{a.listed}{b.listed}{c.listed}{d.listed}\n{total.with_noun("player")} in all\n"
+  collapsed = "{a.collapsed} {b.collapsed} - {c.collapsed} {d.collapsed}\n"
+  with_tool(() => {
+    expect run_command("expand -c house", input: "{a.typed} {b.typed} {c.typed} {d.typed}")
+      == CommandResult { stdout: list }
+    expect run_command("collapse -c house", input: list) == CommandResult { stdout: collapsed }
+    expect run_command("expand -c house", input: collapsed) == CommandResult { stdout: list }
+  })
+}
+
+test "under any convention, an orchestra goes to a list and back as the model says" (plans: Plans)
+    with scenarios {
+  case = case_of(plans, with_miscounts: false)
+  list = CommandResult { stdout: case.texts.listed }
+  with_tool(() => {
+    write_file("own", case.convention)
+    expect run_command("expand -c own", input: case.texts.typed) == list
+    expect run_command("collapse -c own", input: case.texts.listed)
+      == CommandResult { stdout: case.texts.collapsed }
+    expect run_command("expand -c own", input: case.texts.collapsed) == list
+  })
+}
+
+// The proofs in round_trip.stet suppose this.
+test "under any convention, what's printed is already tidy" (plans: Plans) {
+  case = case_of(plans, with_miscounts: false)
+  rules = convention.parse(case.convention)
+  sections = shorthand.read(rules, case.texts.typed)
+  list = list_of(sections)
+  expect convention.tidy_lines(list)
+    == list.lines().map(line => convention.Line { text: line.trim() })
+  collapsed = shorthand.write_entries(rules, seating.abbreviate_all(rules, sections))
+  expect convention.tidy("{collapsed}\n") == collapsed
+}
+
+test "names that look like the list's own words survive the round trip" with scenarios {
+  name = each("doubling", "doubling x", "x in all", "x players", "sections", "x - 2", "flûte", "笛")
+  with_tool(() => {
+    write_file("odd", "sections: {name}, horn")
+    text = "2[1/horn.horn/{name}] 1[{name}]\n"
+    list = run_command("expand -c odd", input: text).stdout
+    expect run_command("collapse -c odd", input: list) == CommandResult { stdout: text }
+  })
+}
+
+test "shorthand with any one slip names a section, or else survives the round trip" {
+  rules = small()
+  text = "3[1.2/afl.pic/fl] 2 - 2[1.2/tuba] 0"
+  at = each(0..text.size)
+  slip = each("", " ", "0", "2", "[", "]", ".", "/", "-", "#", "x", "é", "\n")
+  damaged = text[..at] + slip + text[at + each(0, 1)..]
+  sections = shorthand.read(rules, damaged) catch failure {
+    match failure {
+      Refusal(one) => expect rules.has_section(one.section)
+      Refusals(many) =>
+        expect many.all.size > 0 and many.all.all(one => rules.has_section(one.section))
+    }
+
+    return
+  }
+
+  list = list_of(sections)
+  entries = seating.abbreviate_all(rules, chair_list.read(rules, list))
+  collapsed = shorthand.write_entries(rules, entries)
+  expect list_of(shorthand.read(rules, collapsed)) == list
+}
+
+test "no text makes a reader panic" (position: u16, junk: Text) {
+  at = Int(position) % sample_list.size
+  _ = chair_list.read(small(), sample_list[..at] + junk + sample_list[at..]) catch _ {}
+  _ = shorthand.read(small(), junk) catch _ {}
+  _ = convention.parse(junk) catch _ {}
+}
