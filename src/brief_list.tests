@@ -220,6 +220,29 @@ test "a chair keeps its work notes just if collapse would refuse its remark" wit
   })
 }
 
+test "a title that ends like a doubling keeps the notes of its own chairs alone" with scenarios {
+  text = "Duo for flute, oboe: 1 1 - 0\nAir: 0 1 - 1\n"
+  list = """
+    # Duo for flute, oboe: 2 players
+    # Air: 2 players
+
+    flute: 1 player
+      1. flute
+        # Duo for flute, oboe: flute
+        # Air: tacet
+    oboe: 1 player
+      1. oboe
+    horn: 1 player
+      1. horn  # only in Air
+
+    3 players in all
+
+    """
+  with_tool(() => {
+    expect run_command("concert -c hiring --brief", input: text) == CommandResult { stdout: list }
+  })
+}
+
 // Returns a brief list in which the flute plays only in one work, or none if the title would
 // end its line or start a comment, or is rightly refused.
 fn brief_solo_list(rules: Convention, title: Str) -> Text? {

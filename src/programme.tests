@@ -85,6 +85,13 @@ test "a programme needs a work" {
   expect faults("Interval") == ["line 1: expected a title, a colon and the work's shorthand"]
 }
 
+test "a numbered comment and an invisible line are no works, and get no hint" with scenarios {
+  with_tool(() => {
+    expect run_command("concert -c hiring", input: "\n#1 Fanfare: 0 0 - 4\n\u{200b}\n")
+      == failure(1, ["the programme has no works"])
+  })
+}
+
 test "two works on one line are refused" with scenarios {
   firebird = "Stravinsky: Firebird: 4[1.2.3/pic] 2 [1.English horn] 4, or the suite: 2 2 - 4"
   with_tool(() => {

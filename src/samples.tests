@@ -37,6 +37,7 @@ pub const hiring_convention = """
   sections: flute, oboe
   sections: horn
   pic = piccolo
+  picc = piccolo
   afl = alto flute
   Eh = English horn
   Wtb = Wagner tuba

@@ -60,6 +60,15 @@ test "every section at fault is named" {
   }
 }
 
+test "a miscount doesn't hide a misnumbered chair in a later section" with scenarios {
+  with_tool(() => {
+    expect run_command("expand -c hiring '4[1.2.3/pic] 2 - 2[2.1]'") == failure(1, [
+      "flute: the headcount is 4, but 3 chairs are listed",
+      "horn: chair 1 is numbered 2, but chairs count up from 1",
+    ])
+  })
+}
+
 test "under any convention, both commands name just the miscounted sections" (plans: Plans)
     with scenarios {
   case = case_of(plans, with_miscounts: true)

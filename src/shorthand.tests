@@ -1,3 +1,5 @@
+import server/scenarios { CommandResult, run_command }
+import ./main { with_tool }
 import ./samples { small }
 
 fn refused(text: Str) -> Text? {
@@ -31,6 +33,26 @@ test "spacing and the dash between groups are free" {
   )
 
   expect read_entries(small(), text) == read_entries(small(), "2[1.2/alto flute] 1 - 4 0")
+}
+
+test "an entry may have leading zeros, and mix full names with any abbreviation" with scenarios {
+  list = """
+    flute: 3 players
+      1. flute
+      2. flute, doubling piccolo, alto flute
+      3. piccolo, doubling flute
+    oboe: 2 players
+      1. oboe
+      2. oboe
+    horn: 0 players
+
+    5 players in all
+
+    """
+  with_tool(() => {
+    expect run_command("expand -c hiring '03 [1.2/picc/alto flute.pic/flute] 2 – 0'")
+      == CommandResult { stdout: list }
+  })
 }
 
 test "a missing entry isn't taken for 0, and an extra one isn't dropped" {

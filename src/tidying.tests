@@ -1,4 +1,4 @@
-import server/scenarios { run_command, write_file }
+import server/scenarios { CommandResult, run_command, write_file }
 import ./chair_list { BadLine }
 import ./convention { BadConvention }
 import ./main { failure, with_tool }
@@ -55,6 +55,45 @@ test "a line has the same number, however the lines before it end" with scenario
   })
 }
 
+test "a file may start with a byte-order mark, and mix its spaces and line breaks" with scenarios {
+  with_tool(() => {
+    expect run_command("expand -c hiring", input: "\u{feff}0\t1[Eh]\r\n0\r\n") == CommandResult {
+      stdout: "flute: 0 players\noboe: 1 player\n  1. English horn\nhorn: 0 players\n\n1 player in all\n",
+    }
+
+    write_file(
+      "clash",
+      "\u{feff}# house style\rsections: horn\r\ncor = horn # French\u{2028}cor = cornet\n",
+    )
+    expect run_command("expand -c clash 4")
+      == failure(2, ["clash, line 4: \"cor\" would mean both horn and cornet"])
+
+    write_file(
+      "list",
+      "\u{feff}horn: 2\r\n1. horn # Ann\r2. horn\r\noboe: 0 players\r\n"
+        + "flute: 2 players\r\n\t1. flute, doubling picc\r\n\t02. alto  flute\r\n",
+    )
+    expect run_command("collapse -c hiring list")
+      == CommandResult { stdout: "2[1/pic.afl] 0 - 2\n" }
+  })
+}
+
+test "a byte-order mark counts like any other character in an argument, or after the first"
+    with scenarios {
+  not_digits = failure(1, ["flute: expected a headcount in plain digits, but found \"\u{feff}0\""])
+  with_tool(() => {
+    expect run_command("expand -c hiring '\u{feff}0 0 0'") == not_digits
+    expect run_command("expand -c hiring", input: "\u{feff}\u{feff}0 0 0") == not_digits
+    expect run_command("collapse -c house", input: "\u{feff}\u{feff}\n{sample_list}")
+      == failure(1, ["line 1: expected a heading such as \"flute: 2 players\""])
+
+    write_file("marked", "\u{feff}\u{feff}sections: horn")
+    expect run_command("expand -c marked 4") == failure(2, [
+      "marked, line 1: expected a line such as \"sections: flute, oboe\" or \"pic = piccolo\"",
+    ])
+  })
+}
+
 test "an invisible character isn't ignored at the start of a convention's or a list's line" {
   expect convention.parse("sections: flute\n\u{200b}# house style") fails BadConvention {
     line_number: 2,
@@ -65,4 +104,12 @@ test "an invisible character isn't ignored at the start of a convention's or a l
     line_number: 1,
     ..,
   }
+}
+
+test "a list is refused if an invisible character hides the # of its first line" with scenarios {
+  list = "\u{200b}# Spring\nflute: 0 players\noboe: 0 players\nhorn: 0 players\n"
+  with_tool(() => {
+    expect run_command("collapse -c hiring", input: list)
+      == failure(1, ["line 1: expected a heading such as \"flute: 2 players\""])
+  })
 }
