@@ -6,10 +6,8 @@ import ./concert_model { control_fault, has_control, holds_shorthand, two_works 
 import ./convention { Convention }
 import ./main { failure, with_tool }
 import ./model { Pieces, early_comment_reason, instrument }
-import ./printed { list_for, list_of }
-import ./programme { Faults }
+import ./printed { list_for, list_of, messages_of }
 import ./samples { assigned_chars, solo }
-import ./seating { Refusal }
 
 test "a brief list shortens a chair that's the same in every work that it plays" with scenarios {
   text = """
@@ -252,12 +250,12 @@ fn brief_solo_list(rules: Convention, title: Str) -> Text? {
   }
 
   if holds_shorthand(convention.tidy(title), 1) {
-    expect concert.read(rules, line) fails Faults { messages: ["line 1: {two_works}"] }
+    expect messages_of(() => concert.read(rules, line)) == ["line 1: {two_works}"]
     return none
   }
 
   if has_control(title) {
-    expect concert.read(rules, line) fails Faults { messages: ["line 1: {control_fault}"] }
+    expect messages_of(() => concert.read(rules, line)) == ["line 1: {control_fault}"]
     return none
   }
 
@@ -279,10 +277,8 @@ test "whatever follows a comma in a title, a chair is shortened just if collapse
   printed = list.lines()[0].trim_prefix("# ").trim_suffix(": 1 player")
   shortened = solo_list.replace("piccolo\n", "piccolo  # only in {printed}\n")
   if list.ends_with(shortened) { return }
-  expect chair_list.read(rules, shortened) fails Refusal {
-    section: "flute",
-    reason: early_comment_reason(2),
-  }
+  expect messages_of(() => chair_list.read(rules, shortened))
+    == ["flute: {early_comment_reason(2)}"]
 
   expect list.contains("    # {printed}: flute, doubling piccolo\n    # Interval: tacet\n")
 }

@@ -4,9 +4,8 @@ import ./chair_list
 import ./convention
 import ./main { failure, with_tool }
 import ./model { Pieces, Plans, case_of, early_comment_reason, instruments_of }
-import ./printed { list_of }
+import ./printed { list_of, messages_of }
 import ./samples { LineEnd, edited, hiring_list }
-import ./seating { Refusal }
 
 test "a comment that may hold a doubling is refused" with scenarios {
   (section, line_number, line) = each(
@@ -64,10 +63,8 @@ test "under any convention, a comment before any comma of a chair's line is refu
     for at, byte in line.bytes {
       if byte != ',' { continue }
       list = edited(case.texts.listed, [(index + 1, line[..at] + comment_of(remark) + line[at..])])
-      expect chair_list.read(rules, list) fails Refusal {
-        section: section_above(lines, index),
-        reason: early_comment_reason(index + 1),
-      }
+      expect messages_of(() => chair_list.read(rules, list))
+        == ["{section_above(lines, index)}: {early_comment_reason(index + 1)}"]
     }
   }
 }
@@ -112,10 +109,8 @@ test "a comment is refused just if it's on a chair's line and could hold a doubl
   }
 
   if lines[chosen].starts_with(" ") and pieces.any(piece => piece.phrase.could_double) {
-    expect chair_list.read(rules, list) fails Refusal {
-      section: section_above(lines, chosen),
-      reason: early_comment_reason(chosen + 1),
-    }
+    expect messages_of(() => chair_list.read(rules, list))
+      == ["{section_above(lines, chosen)}: {early_comment_reason(chosen + 1)}"]
   } else {
     expect list_of(chair_list.read(rules, list)) == case.texts.listed
   }

@@ -10,9 +10,10 @@ part proofs/list_lines, proofs/whole_list, proofs/list_text, proofs/comments
 
 import ./convention { Convention, Line, is_name, tidy_lines }
 import ./proofs/joining
+import ./refusal { Refusal, Source }
 import ./seating {
-  Chair, Entry, Refusal, Section, WrittenChair, count_players, describes, is_orchestra, is_sound,
-  parse_headcount, refusal,
+  Chair, Entry, Section, WrittenChair, count_players, describes, is_orchestra, is_sound,
+  parse_headcount,
 }
 
 // The next few functions say exactly how a list is spelled, for the claims of the writer and the
@@ -99,9 +100,6 @@ pub fn describe(chair: Chair) -> Text {
   if doublings.is_empty() { main } else { "{main}, doubling {doublings.join(", ")}" }
 }
 
-// A fault in a line that belongs to no section.
-pub data BadLine { line_number: Int, reason: Text }
-
 // The total is kept as its digits, since it can be larger than any one number that can be read.
 data Total { line_number: Int, digits: Text }
 
@@ -184,10 +182,10 @@ pub fn read(rules: Convention, text: Str) -> List<Section> {
   sections = seating.check_entries(rules, reading.entries(rules))
   counted = count_players(sections)
   if reading.total is some(total) and without_leading_zeros(total.digits) != "{counted}" {
-    fail BadLine {
-      line_number: total.line_number,
-      reason: "the total is {total.digits}, but the sections have {players(counted)}",
-    }
+    fail Refusal.of_line(
+      total.line_number,
+      "the total is {total.digits}, but the sections have {players(counted)}",
+    )
   }
 
   sections
@@ -269,7 +267,7 @@ fn Reading.entries(self, rules: Convention) -> List<Entry> {
 }
 
 fn Reading.entry(self, section: Str) -> Entry {
-  listed = @sections.get(section) else fail refusal(
+  listed = @sections.get(section) else fail Refusal.of_section(
     section,
     "it isn't in the list. Write \"{section}: 0 players\" if it has none",
   )
@@ -286,12 +284,16 @@ fn Reading.add_line(edit self, rules: Convention, line_number: Int, line: Line) 
 
   claim if has_early_comment(rules, line) { fails }
 
-  // A refusal names the section that the line is under, or the one that it tries to begin.
+  // A refusal names the section that the line is under, or the one that it tries to begin, or else
+  // the line itself.
   claim if fails Refusal(refused) {
-    refused.section == old @current
-      or (line.text.cut(':') is (name, some(_))
-        and name.size > 0
-        and refused.section == name.trim())
+    refused.faults is [fault]
+      and if fault.section is some(section) {
+        section == old @current
+          or (line.text.cut(':') is (name, some(_)) and name.size > 0 and section == name.trim())
+      } else {
+        fault.source == Source.line(line_number)
+      }
   }
 
   // A heading is refused if its section is unknown, or has had one already.
@@ -332,7 +334,7 @@ fn Reading.add_line(edit self, rules: Convention, line_number: Int, line: Line) 
 
   if line.text.is_empty() { return }
   if @total is not none {
-    fail BadLine { line_number, reason: "nothing can follow the total" }
+    fail Refusal.of_line(line_number, "nothing can follow the total")
   }
 
   if read_total(line.text) is some(digits) {
@@ -341,15 +343,15 @@ fn Reading.add_line(edit self, rules: Convention, line_number: Int, line: Line) 
     @add_heading(rules, name.trim(), count.trim())
   } else {
     section = @current
-      else fail BadLine { line_number, reason: "expected a heading such as \"flute: 2 players\"" }
+      else fail Refusal.of_line(line_number, "expected a heading such as \"flute: 2 players\"")
 
-    chair = read_chair(line.text) else fail refusal(
+    chair = read_chair(line.text) else fail Refusal.of_section(
       section,
       "line {line_number}, \"{line.text}\", isn't a chair such as \"3. flute, doubling piccolo\"",
     )
 
     if may_hold_doubling(rules, line.comment) {
-      fail refusal(
+      fail Refusal.of_section(
         section,
         "line {line_number} may have a doubling in its comment, but a comment goes after all the doublings",
       )
@@ -361,10 +363,10 @@ fn Reading.add_line(edit self, rules: Convention, line_number: Int, line: Line) 
 
 fn Reading.add_heading(edit self, rules: Convention, section: Str, count: Str) {
   if not rules.has_section(section) {
-    fail refusal(section, "it isn't a section in the convention")
+    fail Refusal.of_section(section, "it isn't a section in the convention")
   }
 
-  if @sections.has(section) { fail refusal(section, "it's listed twice") }
+  if @sections.has(section) { fail Refusal.of_section(section, "it's listed twice") }
   @sections[section] = Listed { headcount: parse_headcount(section, without_noun(count)) }
   @current = section
 }

@@ -1,24 +1,13 @@
 import server/scenarios { CommandResult, run_command }
 import ./main { failure, with_tool }
 import ./model { Plans, case_of }
-import ./printed { list_of }
+import ./printed { list_of, messages_of }
 import ./samples { edited, hiring_list, marks, sample_list, small }
-import ./seating { Refusal, Refusals }
 
 // Every section but the flutes.
 const others = "oboe: 0 players\nhorn: 1 player\n1. horn\ntuba: 0 players\n"
 
-fn refused(text: Str) -> Text? {
-  _ = read(small(), text) catch failure {
-    return match failure {
-      Refusal(one) => "{one.section}: {one.reason}"
-      Refusals(many) => many.all.map(one => "{one.section}: {one.reason}").join("\n")
-      BadLine(bad) => "line {bad.line_number}: {bad.reason}"
-    }
-  }
-
-  none
-}
+fn refused(text: Str) -> Text { messages_of(() => read(small(), text)).join("\n") }
 
 test "a list may have comments, abbreviations, any order of sections and no total" {
   text = "# Tour\r\n{others}\nflute : 2\n\t1.flute # Ann: booked\n 2. pic ,doubling  fl, alto flute"
@@ -104,12 +93,12 @@ test "a comment is a remark unless a whole piece of it is an instrument, with th
     "# Ann, Piccolo",
     "# Ann, doubling doubling pic",
   )
-  expect refused("flute: 1 player\n1. flute {comment}\n{others}") is none
+  expect read(small(), "flute: 1 player\n1. flute {comment}\n{others}") succeeds
 }
 
 test "the total counts a doubling player once, and comes last" {
   list = "flute: 1 player\n1. flute, doubling piccolo\n{others}"
-  expect refused("{list}2 players in all\n\n# end") is none
+  expect read(small(), "{list}2 players in all\n\n# end") succeeds
   expect refused("{list}3 players in all")
     == "line 7: the total is 3, but the sections have 2 players"
   expect refused("{list}2 players in all\n1. tuba") == "line 8: nothing can follow the total"
@@ -147,12 +136,14 @@ test "a list is accepted just if any total has the right value, whatever zeros l
 
   lines = case.texts.listed.lines()
   players = i128(lines.count(line => line.starts_with(" ")))
+  counted = lines[lines.size - 1].trim_suffix(" in all")
   for total in [players, 0, players + 1, players * 10, players + (i128(1) << 64), i128(other)] {
     list = "{sections}\n{zeros}{total} players in all\n"
     if total == players {
       expect list_of(read(rules, list)) == case.texts.listed
     } else {
-      expect read(rules, list) fails BadLine { line_number: lines.size, .. }
+      expect messages_of(() => read(rules, list))
+        == ["line {lines.size}: the total is {zeros}{total}, but the sections have {counted}"]
     }
   }
 }

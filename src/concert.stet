@@ -2,7 +2,8 @@
 // - `at` is a section's index in the convention, and `index` is a chair's in its section.
 // - Chairs are worked out one at a time, so that a huge headcount takes no memory.
 import ./convention { Convention }
-import ./programme { Faults, Work }
+import ./programme { Work }
+import ./refusal { Fault, Refusal }
 import ./seating { Chair, Section }
 import ./shorthand
 
@@ -22,7 +23,7 @@ pub type Concert {
   }
 
 // Reports the staff's faults and then the programme's, all in one run.
-pub fn read(rules: Convention, text: Str, staff_text: Text? = none) -> Concert fails Faults {
+pub fn read(rules: Convention, text: Str, staff_text: Text? = none) -> Concert fails Refusal {
   // The works are the programme's, whatever the staff, and any fault in either refuses the concert.
   claim if succeeds {
     programme.read(rules, text) returns works and result.works == works
@@ -36,22 +37,22 @@ pub fn read(rules: Convention, text: Str, staff_text: Text? = none) -> Concert f
     succeeds == (programme.read(rules, text) succeeds) and if succeeds { result.staff is none }
   }
 
-  var messages = List<Text>()
-  staff = read_staff(rules, staff_text) catch faults {
-    messages = faults.messages
+  var faults = List<Fault>()
+  staff = read_staff(rules, staff_text) catch refused {
+    faults = refused.faults
     none
   }
 
-  works = programme.read(rules, text) catch faults {
-    fail Faults { messages: messages + faults.messages }
+  works = programme.read(rules, text) catch refused {
+    fail Refusal { faults: faults + refused.faults }
   }
 
-  if not messages.is_empty() { fail Faults { messages } }
+  if not faults.is_empty() { fail Refusal { faults } }
   Concert { names: rules.sections(), works, staff }
 }
 
 fn read_staff(rules: Convention, text: Text?) -> List<Section>? {
-  programme.read_shorthand(rules, "staff", try text)
+  programme.read_shorthand(rules, :staff, try text)
 }
 
 // The section has a chair at this index, and that chair has the instrument.

@@ -3,8 +3,7 @@ import server/scenarios { CommandResult, run_command, write_file }
 import ./concert_model { Teams, WorkPlans, concert_of, control_fault, has_control, is_control }
 import ./main { failure, with_tool }
 import ./model { Plans, case_of }
-import ./printed { list_for, list_of }
-import ./programme { Faults }
+import ./printed { list_for, list_of, messages_of }
 import ./samples { LineEnd, assigned_chars, small, solo }
 import ./shorthand
 
@@ -188,7 +187,7 @@ test "collapse accepts a list with any character at the start, middle and end of
     if char == '#' or LineEnd.all.any(end => end.text == "{char}") { continue }
     line = "{char}No. {Int(char)}. {char}flute, doubling piccolo{char}: 1[pic]\n"
     if has_control("{char}") {
-      expect concert.read(rules, line) fails Faults { messages: ["line 1: {control_fault}"] }
+      expect messages_of(() => concert.read(rules, line)) == ["line 1: {control_fault}"]
     } else {
       text.add(line)
     }

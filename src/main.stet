@@ -6,12 +6,12 @@ part round_trip
 import cli
 import io
 import system
-import ./chair_list { BadLine }
+import ./chair_list
 import ./concert { Concert }
 import ./convention { BadConvention, Convention }
 import ./concert_list
-import ./programme { Faults }
-import ./seating { Refusal, Refusals, Section }
+import ./refusal { Refusal }
+import ./seating { Section }
 import ./shorthand
 
 // Converts between wind and brass shorthand, such as 3[1.2.3/pic] 2 2 2 - 4 2 3 1, and a chair
@@ -130,38 +130,21 @@ fn report(exit_code: u8, message: Str) -> u8 {
   io.report(exit_code, "chairs: {system.unquoted_line(message)}")
 }
 
-fn report_refusals(refusals: [Refusal]) -> u8 {
-  claim every refused in refusals {
-    report(message: "{refused.section}: {refused.reason}") called
-  }
+fn report_refusal(refused: Refusal) -> u8 {
+  claim every fault in refused.faults { report(message: fault.message()) called }
 
-  for refused in refusals {
-    _ = report(refused_code, "{refused.section}: {refused.reason}")
-  }
-
-  refused_code
-}
-
-fn report_faults(messages: [Text]) -> u8 {
-  claim every fault in messages { report(message: fault) called }
-
-  for message in messages { _ = report(refused_code, message) }
+  for fault in refused.faults { _ = report(refused_code, fault.message()) }
   refused_code
 }
 
 fn main() -> u8 {
   claim if run failed _ { result != 0 }
-  claim after run(_) failed Refusals(refusals) { report_refusals(refusals: refusals.all) called }
-  claim after run(_) failed Refusal(refused) { report_refusals(refusals: [refused]) called }
-  claim after run(_) failed Faults(faults) { report_faults(messages: faults.messages) called }
+  claim after run(_) failed Refusal(found) { report_refusal(refused: found) called }
 
   options = cli.read<Options>("chairs", reject_repeats: true) catch e { return cli.report(e) }
   run(options) catch failure {
     return match failure {
-      Refusal(refused) => report_refusals([refused])
-      Refusals(refusals) => report_refusals(refusals.all)
-      Faults(faults) => report_faults(faults.messages)
-      BadLine(bad) => report(refused_code, "line {bad.line_number}: {bad.reason}")
+      Refusal(refused) => report_refusal(refused)
       BadConvention(bad) => {
         line = bad.line_number.map(number => ", line {number}") else ""
         report(setup_code, "{options.convention.text()}{line}: {bad.mistake.message()}")

@@ -1,8 +1,9 @@
-// Lists as the program's own writers give them, for tests that don't run the whole command.
+// Lists and messages as the program words them, for tests that don't run the whole command.
 import ./chair_list
 import ./concert { Concert }
 import ./concert_list
 import ./convention { Convention }
+import ./refusal { Refusal }
 import ./seating { Section }
 
 pub fn list_of(sections: [Section]) -> Text {
@@ -18,4 +19,10 @@ pub fn list_for(rules: Convention, plan: Concert, is_brief: Bool = false) -> Tex
   }
 
   list + chair_list.write_ending(plan.count_players())
+}
+
+// Returns no messages if the reader accepts its input.
+pub fn messages_of<T>(reader: fn() -> T fails Refusal) -> List<Text> {
+  _ = reader() catch refused { return refused.faults.map(fault => fault.message()) }
+  []
 }

@@ -3,7 +3,8 @@
 //     Dvořák: Carnival: 3[1.2.pic] 3[1.2.Eh] 2 2 - 4 2 3 1
 import unicode
 import ./convention { Convention, Line }
-import ./seating { Refusal, Refusals, Section }
+import ./refusal { Fault, Refusal, Source }
+import ./seating { Section }
 import ./shorthand
 
 pub data Work { title: Text, sections: List<Section> }
@@ -11,9 +12,6 @@ pub data Work { title: Text, sections: List<Section> }
 pub spec fn has_no_controls(title: Str) -> Bool {
   every char in title.char_list() { unicode.category(char) is not :control }
 }
-
-// A message for each fault, in order.
-pub data Faults { messages: List<Text> }
 
 // Returns each line, tidied and parted from its comment. Joining files or pasting can put invisible
 // characters at the start of one, where they'd hide a # or a repeated title, so they're dropped.
@@ -39,7 +37,7 @@ spec fn states(rules: Convention, line: Str, work: Work) -> Bool {
 const comment_hint = `a # after a space starts a comment, so write "No. 5" and not "#5"`
 
 // Reads every line, so that one run reports all that need mending.
-pub fn read(rules: Convention, text: Str) -> List<Work> fails Faults {
+pub fn read(rules: Convention, text: Str) -> List<Work> fails Refusal {
   // No line is passed over unless it's blank or a comment.
   spec lines = written(lines_of(text))
   claim if succeeds {
@@ -60,23 +58,23 @@ pub fn read(rules: Convention, text: Str) -> List<Work> fails Faults {
     }
   }
 
-  claim if fails Faults(faults) { faults.messages.size > 0 }
+  claim if fails Refusal(refused) { refused.faults.size > 0 }
 
-  var works = List<Work>(), messages = List<Text>(), title_lines = Map<Text, Int>()
+  var works = List<Work>(), faults = List<Fault>(), title_lines = Map<Text, Int>()
   for index, line in lines_of(text) {
     spec done = written(lines_of(text)[..index])
 
-    invariant if messages.is_empty() {
+    invariant if faults.is_empty() {
       works.size == done.size and every i in 0..done.size { states(rules, done[i].text, works[i]) }
     }
 
     invariant every work in works { title_lines.has(work.title) }
 
     if line.text.is_empty() { continue }
-    work = read_work(rules, index + 1, line.text, edit title_lines) catch faults {
-      messages.extend(faults.messages)
+    work = read_work(rules, index + 1, line.text, edit title_lines) catch refused {
+      faults.append(refused.faults)
       if line.comment.bytes.first() is some('0'..='9') {
-        messages.push("line {index + 1}: {comment_hint}")
+        faults.push(Fault { source: :line(index + 1), reason: comment_hint })
       }
 
       continue
@@ -85,8 +83,11 @@ pub fn read(rules: Convention, text: Str) -> List<Work> fails Faults {
     works.push(work)
   }
 
-  if not messages.is_empty() { fail Faults { messages } }
-  if works.is_empty() { fail Faults { messages: ["the programme has no works"] } }
+  if not faults.is_empty() { fail Refusal { faults } }
+  if works.is_empty() {
+    fail Refusal { faults: [Fault { reason: "the programme has no works" }] }
+  }
+
   works
 }
 
@@ -96,50 +97,42 @@ fn read_work(
   line_number: Int,
   line: Str,
   edit title_lines: Map<Text, Int>,
-) -> Work fails Faults {
+) -> Work fails Refusal {
   claim if succeeds {
     states(rules, line, result)
       and has_no_controls(result.title)
       and seating.is_orchestra(rules, result.sections)
   }
 
-  claim if fails Faults(faults) { faults.messages.size > 0 }
+  claim if fails Refusal(refused) { refused.faults.size > 0 }
 
   (before, some(entries)) = line.cut_last(':')
-    else fail bad_line(line_number, "expected a title, a colon and the work's shorthand")
+    else fail Refusal.of_line(line_number, "expected a title, a colon and the work's shorthand")
 
   title = before.trim()
-  if title.is_empty() { fail bad_line(line_number, "the work has no title") }
+  if title.is_empty() { fail Refusal.of_line(line_number, "the work has no title") }
   if shorthand.follows_any_colon(rules, title) {
-    fail bad_line(line_number, "the title holds shorthand, but each work needs a line of its own")
+    fail Refusal.of_line(
+      line_number,
+      "the title holds shorthand, but each work needs a line of its own",
+    )
   }
 
   if title.char_list().any(char => unicode.category(char) is :control) {
-    fail bad_line(line_number, "the title has a control character")
+    fail Refusal.of_line(line_number, "the title has a control character")
   }
 
   if title_lines.get(title) is some(earlier) {
-    fail bad_line(line_number, "\"{title}\" is already the title of line {earlier}")
+    fail Refusal.of_line(line_number, "\"{title}\" is already the title of line {earlier}")
   }
 
   title_lines[title] = line_number
-  Work { title, sections: read_shorthand(rules, "line {line_number}, {title}", entries) }
+  Work { title, sections: read_shorthand(rules, :work(line_number, title), entries) }
 }
 
-fn bad_line(line_number: Int, reason: Str) -> Faults {
-  Faults { messages: ["line {line_number}: {reason}"] }
-}
-
-// Reads shorthand as `expand` does, and begins each message with where the shorthand came from.
-pub fn read_shorthand(rules: Convention, source: Str, text: Str) -> List<Section> fails Faults {
-  shorthand.read(rules, text) catch failure {
-    refusals: List<Refusal> = match failure {
-      Refusal(one) => [one]
-      Refusals(many) => many.all
-    }
-
-    fail Faults {
-      messages: refusals.map(refused => "{source}: {refused.section}: {refused.reason}"),
-    }
+// Reads shorthand as `expand` does, and has each fault say where the shorthand came from.
+pub fn read_shorthand(rules: Convention, source: Source, text: Str) -> List<Section> fails Refusal {
+  shorthand.read(rules, text) catch refused {
+    fail Refusal { faults: refused.faults.map(fault => Fault { ..fault, source }) }
   }
 }

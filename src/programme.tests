@@ -3,14 +3,12 @@ import server/scenarios { CommandResult, run_command }
 import ./concert_model { WorkPlan, control_fault, holds_shorthand, line_of, number_hint, two_works }
 import ./main { failure, with_tool }
 import ./model { Plans, case_of }
+import ./printed { messages_of }
 import ./samples { LineEnd, small }
 
 fn titles(text: Str) -> List<Text> { read(small(), text).map(work => work.title) }
 
-fn faults(text: Str) -> List<Text> {
-  _ = read(small(), text) catch found { return found.messages }
-  []
-}
+fn faults(text: Str) -> List<Text> { messages_of(() => read(small(), text)) }
 
 test "a line is parted at its last colon, and its shorthand is read as usual" {
   works = read(small(), "Dvořák: Carnival:2[1.pic] 1 - 4 0")
@@ -139,9 +137,7 @@ test "under any convention, two works' lines that are run together are refused" 
   for (dash, bracket) in [("-", "["), ("--", " ["), ("–", "\t[ "), ("—", "[")] {
     spelled = line.replace(" - ", " {dash} ").replace("[", bracket)
     for start in ["", " ", "\u{feff}", "\u{301}", "1812 ", "[", "]", ":", "- ", "/"] {
-      expect read(rules, "{spelled}{start}{next}") fails Faults {
-        messages: ["line 1: {two_works}"],
-      }
+      expect messages_of(() => read(rules, "{spelled}{start}{next}")) == ["line 1: {two_works}"]
     }
   }
 }
@@ -179,9 +175,8 @@ test "a title needs a colon and then every section's headcount, to hold shorthan
 }
 
 test "with just one section, a colon and a number are shorthand" {
-  expect read(convention.parse("sections: horn"), "Tchaikovsky: 1812 Overture: 4") fails Faults {
-    messages: ["line 1: {two_works}"],
-  }
+  rules = convention.parse("sections: horn")
+  expect messages_of(() => read(rules, "Tchaikovsky: 1812 Overture: 4")) == ["line 1: {two_works}"]
 }
 
 // What may come between two numbers in a title.
@@ -209,7 +204,7 @@ test "a title is refused just if the model finds shorthand in it" (between: List
     rules = convention.parse(house)
     line = "{title}:{" 1".repeat(sections)}"
     if holds_shorthand(convention.tidy(title), sections) {
-      expect read(rules, line) fails Faults { messages: ["line 1: {two_works}"] }
+      expect messages_of(() => read(rules, line)) == ["line 1: {two_works}"]
     } else {
       expect read(rules, line).size == 1
     }
@@ -299,8 +294,8 @@ table SampleLine | text: Str {
   joined         | "Suite: 1 1 - 1 1Encore: 1 0 - 0 0"
 }
 
-fn answer(text: Str) -> (List<Work>, List<Text>) {
-  works = read(small(), text) catch found { return ([], found.messages) }
+fn answer(text: Str) -> (List<Work>, List<Fault>) {
+  works = read(small(), text) catch refused { return ([], refused.faults) }
   (works, [])
 }
 

@@ -6,7 +6,7 @@ import ./main { with_tool }
 import ./model { Plans, Player, case_of, instrument, section_texts }
 import ./printed { list_of }
 import ./samples { sample_list, small }
-import ./seating { Refusal, Refusals }
+import ./seating
 import ./shorthand
 
 test "any orchestra goes to a list and back as the model says" (
@@ -81,13 +81,9 @@ test "shorthand with any one slip names a section, or else survives the round tr
   at = each(0..text.size)
   slip = each("", " ", "0", "2", "[", "]", ".", "/", "-", "#", "x", "é", "\n")
   damaged = text[..at] + slip + text[at + each(0, 1)..]
-  sections = shorthand.read(rules, damaged) catch failure {
-    match failure {
-      Refusal(one) => expect rules.has_section(one.section)
-      Refusals(many) =>
-        expect many.all.size > 0 and many.all.all(one => rules.has_section(one.section))
-    }
-
+  sections = shorthand.read(rules, damaged) catch refused {
+    expect refused.faults.size > 0
+    expect refused.faults.all(fault => fault.section is some(name) and rules.has_section(name))
     return
   }
 

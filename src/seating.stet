@@ -1,6 +1,7 @@
 // The rules that both directions share. Shorthand and chair lists are each read into entries, and
 // only an entry that passes `check_entry` becomes a Section, which is what gets printed.
 import ./convention { Convention, is_name }
+import ./refusal { Fault, Refusal, blames }
 
 // A chair as it was written, before any checks. The first word is the player's main instrument, and
 // the rest are doublings. A chair that's written without a number has none.
@@ -28,28 +29,21 @@ pub fn Section.chair(self, index: Int) -> Chair {
   if @spelled_out is some(chairs) { chairs[index] } else { Chair { instruments: [@name] } }
 }
 
-pub data Refusal { section: Text, reason: Text }
-
-pub fn refusal(section: Str, reason: Str) -> Refusal { Refusal { section, reason } }
-
-// Every section that was refused, in order.
-pub data Refusals { all: List<Refusal> }
-
 pub fn parse_headcount(section: Str, text: Str) -> Size {
   claim every headcount: Size {
     if text == signed_decimal(headcount) { succeeds and result == headcount }
   }
 
-  if text.is_empty() { fail refusal(section, "it has no headcount") }
+  if text.is_empty() { fail Refusal.of_section(section, "it has no headcount") }
   if not text.bytes.all(byte => byte.is_digit()) {
-    fail refusal(section, "expected a headcount in plain digits, but found \"{text}\"")
+    fail Refusal.of_section(section, "expected a headcount in plain digits, but found \"{text}\"")
   }
 
   if text.parse_digits(10) is some(number) and Size.of(number) is some(headcount) {
     return headcount
   }
 
-  fail refusal(section, "the headcount {text} is too large to count")
+  fail Refusal.of_section(section, "the headcount {text} is too large to count")
 }
 
 // A chair leaves nothing to be guessed if any number that it has is its place, and it has one or
@@ -142,12 +136,12 @@ pub proof fn orchestra_has_names(convention: Convention, sections: [Section], in
   }
 }
 
-spec fn sections_at_fault(convention: Convention, entries: [Entry]) -> [Text] {
-  entries.filter(entry => not is_sound(convention, entry)).map(entry => entry.section)
+spec fn sections_at_fault(convention: Convention, entries: [Entry]) -> [Text?] {
+  entries.filter(entry => not is_sound(convention, entry)).map(entry => some(entry.section))
 }
 
 // Checks every entry, so that one run reports all the sections that need mending.
-pub fn check_entries(convention: Convention, entries: [Entry]) -> List<Section> fails Refusals {
+pub fn check_entries(convention: Convention, entries: [Entry]) -> List<Section> fails Refusal {
   claim succeeds == every entry in entries { is_sound(convention, entry) }
   claim if succeeds {
     result.size == entries.size
@@ -158,29 +152,28 @@ pub fn check_entries(convention: Convention, entries: [Entry]) -> List<Section> 
     every section in result { has_known_chairs(convention, section) }
   }
 
-  // The refusals name each section that's at fault, in order, and no other.
-  claim if fails Refusals(refusals) {
-    refusals.all.map(refused => refused.section) == sections_at_fault(convention, entries)
+  // The refusal names each section that's at fault, in order, and no other.
+  claim if fails Refusal(refused) {
+    refused.faults.map(fault => fault.section) == sections_at_fault(convention, entries)
   }
 
-  var sections = List<Section>(), refusals = List<Refusal>()
+  var sections = List<Section>(), faults = List<Fault>()
   for index, entry in entries {
-    invariant refusals.map(refused => refused.section)
-      == sections_at_fault(convention, entries[..index])
-    invariant if refusals.is_empty() {
+    invariant faults.map(fault => fault.section) == sections_at_fault(convention, entries[..index])
+    invariant if faults.is_empty() {
       sections.size == index
         and every i in 0..index { describes(convention, entries[i], sections[i]) }
     }
 
     section = check_entry(convention, entry) catch refused {
-      refusals.push(refused)
+      faults.append(refused.faults)
       continue
     }
 
     sections.push(section)
   }
 
-  if not refusals.is_empty() { fail Refusals { all: refusals } }
+  if not faults.is_empty() { fail Refusal { faults } }
   sections
 }
 
@@ -188,14 +181,14 @@ pub fn check_entry(convention: Convention, entry: Entry) -> Section {
   claim succeeds == is_sound(convention, entry)
   claim if succeeds { describes(convention, entry, result) }
   claim if succeeds { has_known_chairs(convention, result) }
-  claim if fails Refusal(refused) { refused.section == entry.section }
+  claim if fails Refusal(refused) { blames(refused, entry.section) }
 
   name = entry.section
   headcount = entry.headcount
   written = entry.chairs else return Section { name, headcount, spelled_out: none }
   if written.size != headcount {
     listed = written.size.with_noun("chair is", "chairs are")
-    fail refusal(name, "the headcount is {headcount}, but {listed} listed")
+    fail Refusal.of_section(name, "the headcount is {headcount}, but {listed} listed")
   }
 
   var chairs = List<Chair>()
@@ -215,16 +208,21 @@ fn check_chair(convention: Convention, section: Str, place: Int, chair: WrittenC
   claim if succeeds { is_known_chair(convention, result) }
 
   if chair.number is some(number) and number != place {
-    fail refusal(section, "chair {place} is numbered {number}, but chairs count up from 1")
+    fail Refusal.of_section(
+      section,
+      "chair {place} is numbered {number}, but chairs count up from 1",
+    )
   }
 
-  if chair.words.is_empty() { fail refusal(section, "chair {place} is empty") }
+  if chair.words.is_empty() { fail Refusal.of_section(section, "chair {place} is empty") }
   var instruments = List<Text>()
   for word in chair.words {
-    instrument = convention.instrument(word)
-      else fail refusal(section, "chair {place} has \"{word}\", which isn't in the convention")
+    instrument = convention.instrument(word) else fail Refusal.of_section(
+      section,
+      "chair {place} has \"{word}\", which isn't in the convention",
+    )
     if instruments.has(instrument) {
-      fail refusal(section, "chair {place} has {instrument} twice")
+      fail Refusal.of_section(section, "chair {place} has {instrument} twice")
     }
 
     instruments.push(instrument)

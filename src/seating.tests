@@ -1,6 +1,7 @@
 import server/scenarios { run_command, write_file }
 import ./main { failure, with_tool }
 import ./model { Plans, case_of }
+import ./printed { messages_of }
 import ./samples { small }
 
 fn chair(number: Int?, take words: List<Text>) -> WrittenChair { WrittenChair { number, words } }
@@ -10,7 +11,7 @@ fn flutes(headcount: Size, take chairs: List<WrittenChair>?) -> Entry {
 }
 
 fn reason_for(entry: Entry) -> Text? {
-  _ = check_entry(small(), entry) catch refused { return refused.reason }
+  _ = check_entry(small(), entry) catch refused { return refused.faults[0].reason }
   none
 }
 
@@ -52,12 +53,10 @@ test "every section at fault is named" {
     Entry { section: "horn", headcount: 0, chairs: [chair(1, ["horn"])] },
   ]
 
-  expect check_entries(small(), entries) fails Refusals {
-    all: [
-      refusal("flute", "the headcount is 1, but 0 chairs are listed"),
-      refusal("horn", "the headcount is 0, but 1 chair is listed"),
-    ],
-  }
+  expect messages_of(() => check_entries(small(), entries)) == [
+    "flute: the headcount is 1, but 0 chairs are listed",
+    "horn: the headcount is 0, but 1 chair is listed",
+  ]
 }
 
 test "a miscount doesn't hide a misnumbered chair in a later section" with scenarios {

@@ -4,9 +4,8 @@ part proofs/shorthand
 import unicode
 import ./convention { Convention, is_name, tidy }
 import ./proofs/joining
-import ./seating {
-  Entry, Refusal, Section, WrittenChair, is_writable, is_writable_chair, parse_headcount, refusal,
-}
+import ./refusal { Refusal, blames }
+import ./seating { Entry, Section, WrittenChair, is_writable, is_writable_chair, parse_headcount }
 
 const dashes: List<Text> = ["-", "--", "–", "—"]
 
@@ -74,7 +73,9 @@ pub fn read(convention: Convention, text: Str) -> List<Section> {
 // telling which sections the later ones belong to.
 fn read_entries(convention: Convention, text: Str) -> List<Entry> {
   claim if succeeds { result.map(entry => entry.section) == convention.sections() }
-  claim if fails Refusal(refused) { convention.has_section(refused.section) }
+  claim if fails Refusal(refused) {
+    refused.faults is [fault] and fault.section is some(section) and convention.has_section(section)
+  }
 
   // Written entries read back as they were.
   claim every written: List<Entry> {
@@ -114,13 +115,16 @@ fn read_entries(convention: Convention, text: Str) -> List<Entry> {
 
     starts_group = index > 0 and convention.separates(sections[index - 1], section)
     if starts_group and at < tokens.size and dashes.has(tokens[at]) { at += 1 }
-    token = tokens.get(at) else fail refusal(
+    token = tokens.get(at) else fail Refusal.of_section(
       section,
       "the shorthand ends before its entry. Write 0 for any section that has no players",
     )
 
     if dashes.has(token) {
-      fail refusal(section, "a dash is in its place, so an entry up to here is missing or extra")
+      fail Refusal.of_section(
+        section,
+        "a dash is in its place, so an entry up to here is missing or extra",
+      )
     }
 
     entries.push(read_entry(section, token))
@@ -129,7 +133,10 @@ fn read_entries(convention: Convention, text: Str) -> List<Entry> {
 
   if at < tokens.size {
     last = sections.last() else panic("a convention has at least one section")
-    fail refusal(last, "it's the last section, but \"{tokens[at..].join(" ")}\" comes after it")
+    fail Refusal.of_section(
+      last,
+      "it's the last section, but \"{tokens[at..].join(" ")}\" comes after it",
+    )
   }
 
   entries
@@ -165,7 +172,7 @@ fn token_end(text: Str) -> Size {
 
 fn read_entry(section: Str, token: Str) -> Entry {
   claim if succeeds { result.section == section }
-  claim if fails Refusal(refused) { refused.section == section }
+  claim if fails Refusal(refused) { blames(refused, section) }
   claim every entry: Entry {
     if is_writable(entry) and entry.section == section and token == entry_text(entry) {
       succeeds and result == entry
@@ -182,9 +189,9 @@ fn read_entry(section: Str, token: Str) -> Entry {
   headcount = parse_headcount(section, count.trim())
   details = rest else return Entry { section, headcount, chairs: none }
   (inside, after) = details.cut(']')
-  if after is none or inside.has('[') { fail refusal(section, "its [ isn't closed") }
+  if after is none or inside.has('[') { fail Refusal.of_section(section, "its [ isn't closed") }
   if after is some(extra) and not extra.is_empty() {
-    fail refusal(section, "\"{extra}\" comes straight after its brackets")
+    fail Refusal.of_section(section, "\"{extra}\" comes straight after its brackets")
   }
 
   var chairs = List<WrittenChair>()
@@ -217,7 +224,7 @@ fn read_chair(section: Str, place: Int, text: Str) -> WrittenChair {
 
   var words: List<Text> = text.split('/').map(word => copy word.trim())
   if words.has("") {
-    fail refusal(section, "chair {place} has a blank in place of an instrument")
+    fail Refusal.of_section(section, "chair {place} has a blank in place of an instrument")
   }
 
   number = words[0].parse_digits(10)

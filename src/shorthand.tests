@@ -1,11 +1,9 @@
 import server/scenarios { CommandResult, run_command }
 import ./main { with_tool }
+import ./printed { messages_of }
 import ./samples { small }
 
-fn refused(text: Str) -> Text? {
-  _ = read_entries(small(), text) catch e { return "{e.section}: {e.reason}" }
-  none
-}
+fn refused(text: Str) -> Text { messages_of(() => read_entries(small(), text)).join("\n") }
 
 test "entries go to the sections in order" {
   expect read_entries(small(), "2[1/pic.afl] 1 - 4 0") == [

@@ -1,8 +1,9 @@
 import server/scenarios { CommandResult, run_command, write_file }
-import ./chair_list { BadLine }
+import ./chair_list
 import ./convention { BadConvention }
 import ./main { failure, with_tool }
 import ./model { Plans, case_of }
+import ./printed { messages_of }
 import ./samples { LineEnd, sample_list, small }
 
 test "a comment doesn't hide the chair on the next line, after a soft line break" with scenarios {
@@ -100,10 +101,8 @@ test "an invisible character isn't ignored at the start of a convention's or a l
     ..,
   }
 
-  expect chair_list.read(small(), "\u{200b}# Spring\n{sample_list}") fails BadLine {
-    line_number: 1,
-    ..,
-  }
+  expect messages_of(() => chair_list.read(small(), "\u{200b}# Spring\n{sample_list}"))
+    == ["line 1: expected a heading such as \"flute: 2 players\""]
 }
 
 test "a list is refused if an invisible character hides the # of its first line" with scenarios {
