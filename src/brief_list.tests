@@ -8,6 +8,7 @@ import ./main { failure, with_tool }
 import ./model { Pieces, early_comment_reason, instrument }
 import ./printed { list_for, list_of, messages_of }
 import ./samples { assigned_chars, solo }
+import ./tidying
 
 test "a brief list shortens a chair that's the same in every work that it plays" with scenarios {
   text = """
@@ -245,11 +246,9 @@ test "a title that ends like a doubling keeps the notes of its own chairs alone"
 // end its line or start a comment, or is rightly refused.
 fn brief_solo_list(rules: Convention, title: Str) -> Text? {
   line = "{title}: 1[1/pic]"
-  if convention.tidy_lines(line) != [convention.Line { text: convention.tidy(line) }] {
-    return none
-  }
+  if tidying.tidy_lines(line) != [tidying.Line { text: tidying.tidy(line) }] { return none }
 
-  if holds_shorthand(convention.tidy(title), 1) {
+  if holds_shorthand(tidying.tidy(title), 1) {
     expect messages_of(() => concert.read(rules, line)) == ["line 1: {two_works}"]
     return none
   }

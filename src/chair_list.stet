@@ -8,13 +8,14 @@
 //     2 players in all
 part proofs/list_lines, proofs/whole_list, proofs/list_text, proofs/comments
 
-import ./convention { Convention, Line, is_name, tidy_lines }
+import ./convention { Convention, is_name }
 import ./proofs/joining
 import ./refusal { Refusal, Source }
 import ./seating {
   Chair, Entry, Section, WrittenChair, count_players, describes, is_orchestra, is_sound,
   parse_headcount,
 }
+import ./tidying { Line, tidy_lines }
 
 // The next few functions say exactly how a list is spelled, for the claims of the writer and the
 // reader.

@@ -1,5 +1,6 @@
 // A library's convention: the order of its sections, and the words that it uses for instruments.
 import unicode
+import ./tidying { tidy_lines }
 
 pub type Convention {
   // Each section's group, in shorthand order. A dash in the shorthand separates two groups.
@@ -53,34 +54,6 @@ pub fn Convention.instrument(self, word: Str) -> Text? { @meanings.get(word) }
 // Returns an instrument's first abbreviation, or its full name if it has none.
 pub fn Convention.abbreviation(self, instrument: Str) -> Text {
   @abbreviations.get(instrument) else instrument
-}
-
-// Evens out what can't be seen on the page: runs of spaces, and how an accent was typed.
-pub fn tidy(text: Str) -> Text { unicode.nfc(unicode.words(text).join(" ")) }
-
-// What Unicode counts as the end of a line, besides LF. CR LF has to come before CR.
-const line_ends: List<Text> = ["\r\n", "\r", "\u{b}", "\u{c}", "\u{85}", "\u{2028}", "\u{2029}"]
-
-// A line's text, and what follows the # of its comment, if it has one.
-pub data Line { text: Text, comment: Text = "" }
-
-// Returns each line of a convention or a list, tidied and parted from its comment.
-pub fn tidy_lines(text: Str) -> List<Line> { even_line_ends(text).lines().map(tidy_line) }
-
-// Turns every kind of line break into LF.
-pub fn even_line_ends(text: Str) -> Text {
-  var evened: Text = text
-  for end in line_ends { evened = evened.replace(end, "\n") }
-  evened
-}
-
-// A comment runs from a # that starts a word to the end of the line. A # that's attached to a word
-// may be a sharp, as in "horn in F#", so it stays in the text.
-pub fn tidy_line(line: Str) -> Line {
-  tidied = tidy(line)
-  if tidied.strip_prefix("#") is some(comment) { return Line { text: "", comment } }
-  (text, comment) = tidied.cut_text(" #")
-  Line { text, comment: comment else "" }
 }
 
 // These characters have a job in the shorthand, the chair list or the convention file.

@@ -1,6 +1,7 @@
 import server/scenarios { run_command, write_file }
 import ./main { failure, with_tool }
 import ./samples { assigned_chars, marks }
+import ./tidying { Line, tidy }
 
 fn mistake_in(text: Str) -> (Int?, Text)? {
   _ = parse(text) catch e { return (e.line_number, e.mistake.message()) }
@@ -27,14 +28,6 @@ test "spacing, line endings and the way an accent was typed make no difference" 
   convention = parse("\u{feff}sections:flu\u{302}te\r\n  Eh=English \u{a0}\thorn \r\n")
   expect convention.sections() == ["flûte"]
   expect convention.instrument("Eh") == "English horn"
-}
-
-test "a comment starts at a # that begins the line or follows any kind of space" {
-  comment = each("#", "#Ann", "# Ann", "## Ann # booked")
-  space = each(" ", "\t", "\u{a0}")
-  expect tidy_line(each("", space) + comment) == Line { text: "", comment: comment[1..] }
-  expect tidy_line("horn in F#{space}{comment}")
-    == Line { text: "horn in F#", comment: comment[1..] }
 }
 
 test "a word can't have two meanings" {

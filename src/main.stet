@@ -8,11 +8,12 @@ import io
 import system
 import ./chair_list
 import ./concert { Concert }
-import ./convention { BadConvention, Convention }
 import ./concert_list
+import ./convention { BadConvention, Convention }
 import ./refusal { Refusal }
 import ./seating { Section }
 import ./shorthand
+import ./tidying
 
 // Converts between wind and brass shorthand, such as 3[1.2.3/pic] 2 2 2 - 4 2 3 1, and a chair
 // list.
@@ -118,7 +119,7 @@ fn run(options: Options) {
   rules = convention.parse(io.read_text(options.convention.path()))
   match options.command {
     :expand(some(text)) => expand(rules, text)
-    :expand(none) => expand(rules, read_input(none).trim_prefix("\u{feff}"))
+    :expand(none) => expand(rules, tidying.without_byte_order_mark(read_input(none)))
     :collapse(list) => collapse(rules, read_input(list?.path()))
     :concert(file, given) =>
       print_concert(rules, concert.read(rules, read_input(file?.path()), given.staff), given.brief)

@@ -2,10 +2,11 @@
 //
 //     Dvořák: Carnival: 3[1.2.pic] 3[1.2.Eh] 2 2 - 4 2 3 1
 import unicode
-import ./convention { Convention, Line }
+import ./convention { Convention }
 import ./refusal { Fault, Refusal, Source }
 import ./seating { Section }
 import ./shorthand
+import ./tidying { Line, tidy_lines }
 
 pub data Work { title: Text, sections: List<Section> }
 
@@ -13,15 +14,9 @@ pub spec fn has_no_controls(title: Str) -> Bool {
   every char in title.char_list() { unicode.category(char) is not :control }
 }
 
-// Returns each line, tidied and parted from its comment. Joining files or pasting can put invisible
-// characters at the start of one, where they'd hide a # or a repeated title, so they're dropped.
-fn lines_of(text: Str) -> List<Line> {
-  convention.even_line_ends(text).lines().map(line => convention.tidy_line(skip_invisible(line)))
-}
-
-fn skip_invisible(line: Str) -> Str {
-  unicode.split_prefix_where(line, char => char.is_space() or unicode.is_default_ignorable(char)).1
-}
+// Joining files or pasting can put invisible characters at the start of a line, where they'd hide a
+// # or a repeated title.
+fn lines_of(text: Str) -> List<Line> { tidy_lines(text, skip_invisible: true) }
 
 spec fn written(lines: [Line]) -> [Line] { lines.filter(line => line.text.size > 0) }
 

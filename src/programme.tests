@@ -5,6 +5,7 @@ import ./main { failure, with_tool }
 import ./model { Plans, case_of }
 import ./printed { messages_of }
 import ./samples { LineEnd, small }
+import ./tidying
 
 fn titles(text: Str) -> List<Text> { read(small(), text).map(work => work.title) }
 
@@ -203,7 +204,7 @@ test "a title is refused just if the model finds shorthand in it" (between: List
     house.add("sections: s{sections}\n")
     rules = convention.parse(house)
     line = "{title}:{" 1".repeat(sections)}"
-    if holds_shorthand(convention.tidy(title), sections) {
+    if holds_shorthand(tidying.tidy(title), sections) {
       expect messages_of(() => read(rules, line)) == ["line 1: {two_works}"]
     } else {
       expect read(rules, line).size == 1

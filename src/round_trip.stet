@@ -27,7 +27,7 @@ pub proof fn collapsing_keeps_every_chair(rules: Convention, list: Str, collapse
 
   spec line = shorthand.text_of(rules, seating.abbreviate_all(rules, before))
 
-  require collapsed == line + "\n", convention.tidy(collapsed) == line
+  require collapsed == line + "\n", tidying.tidy(collapsed) == line
 
   claim not (shorthand.read(rules, collapsed) fails _)
   claim if shorthand.read(rules, collapsed) returns after {

@@ -8,6 +8,7 @@ import ./printed { list_of }
 import ./samples { sample_list, small }
 import ./seating
 import ./shorthand
+import ./tidying
 
 test "any orchestra goes to a list and back as the model says" (
   flutes: List<Player>,
@@ -59,10 +60,9 @@ test "under any convention, what's printed is already tidy" (plans: Plans) {
   rules = convention.parse(case.convention)
   sections = shorthand.read(rules, case.texts.typed)
   list = list_of(sections)
-  expect convention.tidy_lines(list)
-    == list.lines().map(line => convention.Line { text: line.trim() })
+  expect tidying.tidy_lines(list) == list.lines().map(line => tidying.Line { text: line.trim() })
   collapsed = shorthand.write_entries(rules, seating.abbreviate_all(rules, sections))
-  expect convention.tidy("{collapsed}\n") == collapsed
+  expect tidying.tidy("{collapsed}\n") == collapsed
 }
 
 test "names that look like the list's own words survive the round trip" with scenarios {

@@ -2,10 +2,11 @@
 part proofs/shorthand
 
 import unicode
-import ./convention { Convention, is_name, tidy }
+import ./convention { Convention, is_name }
 import ./proofs/joining
 import ./refusal { Refusal, blames }
 import ./seating { Entry, Section, WrittenChair, is_writable, is_writable_chair, parse_headcount }
+import ./tidying { tidy }
 
 const dashes: List<Text> = ["-", "--", "–", "—"]
 

@@ -6,6 +6,14 @@ import ./model { Plans, case_of }
 import ./printed { messages_of }
 import ./samples { LineEnd, sample_list, small }
 
+test "a comment starts at a # that begins the line or follows any kind of space" {
+  comment = each("#", "#Ann", "# Ann", "## Ann # booked")
+  space = each(" ", "\t", "\u{a0}")
+  expect tidy_line(each("", space) + comment) == Line { text: "", comment: comment[1..] }
+  expect tidy_line("horn in F#{space}{comment}")
+    == Line { text: "horn in F#", comment: comment[1..] }
+}
+
 test "a comment doesn't hide the chair on the next line, after a soft line break" with scenarios {
   list = "oboe: 0\nhorn: 0\ntuba: 0\nflute: 1 player\n1. flute # Ann\u{2028}2. piccolo # Bo\n"
   with_tool(() => {
