@@ -5,7 +5,7 @@ import ./concert
 import ./concert_model { control_fault, has_control, holds_shorthand, two_works }
 import ./convention { Convention }
 import ./main { failure, with_tool }
-import ./model { Pieces, early_comment_reason, instrument }
+import ./model { Pieces, doubling_in_comment_reason, instrument }
 import ./printed { list_for, list_of, messages_of }
 import ./samples { assigned_chars, solo }
 import ./tidying
@@ -277,7 +277,7 @@ test "whatever follows a comma in a title, a chair is shortened just if collapse
   shortened = solo_list.replace("piccolo\n", "piccolo  # only in {printed}\n")
   if list.ends_with(shortened) { return }
   expect messages_of(() => chair_list.read(rules, shortened))
-    == ["flute: {early_comment_reason(2)}"]
+    == ["flute: {doubling_in_comment_reason(2)}"]
 
   expect list.contains("    # {printed}: flute, doubling piccolo\n    # Interval: tacet\n")
 }

@@ -3,7 +3,7 @@ import server/scenarios { CommandResult, run_command }
 import ./chair_list
 import ./convention
 import ./main { failure, with_tool }
-import ./model { Pieces, Plans, case_of, early_comment_reason, instruments_of }
+import ./model { Pieces, Plans, case_of, doubling_in_comment_reason, instruments_of }
 import ./printed { list_of, messages_of }
 import ./samples { LineEnd, edited, hiring_list }
 
@@ -15,7 +15,7 @@ test "a comment that may hold a doubling is refused" with scenarios {
   )
   with_tool(() => {
     expect run_command("collapse -c hiring", input: edited(hiring_list, [(line_number, line)]))
-      == failure(1, ["{section}: {early_comment_reason(line_number)}"])
+      == failure(1, ["{section}: {doubling_in_comment_reason(line_number)}"])
   })
 }
 
@@ -64,7 +64,7 @@ test "under any convention, a comment before any comma of a chair's line is refu
       if byte != ',' { continue }
       list = edited(case.texts.listed, [(index + 1, line[..at] + comment_of(remark) + line[at..])])
       expect messages_of(() => chair_list.read(rules, list))
-        == ["{section_above(lines, index)}: {early_comment_reason(index + 1)}"]
+        == ["{section_above(lines, index)}: {doubling_in_comment_reason(index + 1)}"]
     }
   }
 }
@@ -110,7 +110,7 @@ test "a comment is refused just if it's on a chair's line and could hold a doubl
 
   if lines[chosen].starts_with(" ") and pieces.any(piece => piece.phrase.could_double) {
     expect messages_of(() => chair_list.read(rules, list))
-      == ["{section_above(lines, chosen)}: {early_comment_reason(chosen + 1)}"]
+      == ["{section_above(lines, chosen)}: {doubling_in_comment_reason(chosen + 1)}"]
   } else {
     expect list_of(chair_list.read(rules, list)) == case.texts.listed
   }

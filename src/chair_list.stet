@@ -12,7 +12,7 @@ import ./convention { Convention, is_name }
 import ./proofs/joining
 import ./refusal { Refusal, Source }
 import ./seating {
-  Chair, Entry, Section, WrittenChair, count_players, describes, is_orchestra, is_sound,
+  Chair, Entry, Section, WrittenChair, count_players, describes, is_digits, is_orchestra, is_sound,
   parse_headcount,
 }
 import ./tidying { Line, tidy_lines }
@@ -78,14 +78,12 @@ pub fn write_numbered(number: Int, chair: Chair, remark: Text? = none) -> Text {
   "  {number}. {describe(chair)}\n"
 }
 
-// Returns what follows the last section.
-pub fn write_total(sections: [Section]) -> Text {
-  claim result == "\n" + total_line(sections) + "\n"
+// Returns what follows the last section: a blank line, and the total.
+pub fn write_total(count: i128) -> Text {
+  claim result == "\n" + players_text(count) + " in all\n"
 
-  write_ending(count_players(sections))
+  "\n{players(count)} in all\n"
 }
-
-pub fn write_ending(total: i128) -> Text { "\n{players(total)} in all\n" }
 
 pub fn players(count: i128) -> Text {
   claim result == players_text(count)
@@ -140,8 +138,9 @@ pub spec fn lines_of(sections: [Section]) -> [[u8]] {
   sections.flat_map(section_lines) + ["", total_line(sections)]
 }
 
-// Of the lines that can be read, only a chair's has a dot.
-spec fn has_early_comment(rules: Convention, line: Line) -> Bool {
+// The line is a chair's, and its comment may hold one of the chair's doublings. Of the lines that
+// can be read, only a chair's has a dot.
+spec fn may_lose_doubling(rules: Convention, line: Line) -> Bool {
   line.text.has('.') and may_hold_doubling(rules, line.comment)
 }
 
@@ -151,7 +150,7 @@ pub spec fn lists(rules: Convention, text: Str, sections: [Section]) -> Bool {
   is_orchestra(rules, sections)
     and lines.size == lines_of(sections).size
     and every i in 0..lines.size {
-      lines[i].text == lines_of(sections)[i] and not has_early_comment(rules, lines[i])
+      lines[i].text == lines_of(sections)[i] and not may_lose_doubling(rules, lines[i])
     }
 }
 
@@ -161,7 +160,7 @@ pub fn read(rules: Convention, text: Str) -> List<Section> {
 
   // No chair's comment may hold a doubling.
   claim if succeeds {
-    every line in tidy_lines(text) { not has_early_comment(rules, line) }
+    every line in tidy_lines(text) { not may_lose_doubling(rules, line) }
   }
 
   // A list that's otherwise right is accepted exactly when any total that it states is right too.
@@ -194,7 +193,7 @@ pub fn read(rules: Convention, text: Str) -> List<Section> {
 
 fn read_lines(rules: Convention, text: Str) -> Reading {
   claim if succeeds {
-    every line in tidy_lines(text) { not has_early_comment(rules, line) }
+    every line in tidy_lines(text) { not may_lose_doubling(rules, line) }
   }
 
   claim if succeeds {
@@ -217,7 +216,7 @@ fn read_lines(rules: Convention, text: Str) -> Reading {
   lines = tidy_lines(text)
   for index, line in lines {
     // Reading would have stopped at a comment that may hold a doubling.
-    invariant every i in 0..index { not has_early_comment(rules, lines[i]) }
+    invariant every i in 0..index { not may_lose_doubling(rules, lines[i]) }
 
     // A total is never replaced, since nothing can follow it.
     invariant every i in 0..index {
@@ -283,7 +282,7 @@ fn Reading.add_line(edit self, rules: Convention, line_number: Int, line: Line) 
     if succeeds and states_total(line.text, digits) { @total?.digits == digits }
   }
 
-  claim if has_early_comment(rules, line) { fails }
+  claim if may_lose_doubling(rules, line) { fails }
 
   // A refusal names the section that the line is under, or the one that it tries to begin, or else
   // the line itself.
@@ -326,7 +325,7 @@ fn Reading.add_line(edit self, rules: Convention, line_number: Int, line: Line) 
     every chair: Chair {
       if is_open
           and splits_as_chair(line.text, place, chair)
-          and not has_early_comment(rules, line)
+          and not may_lose_doubling(rules, line)
           and old @current is some(name) {
         succeeds and adds_chair(old self, self, name, place, chair)
       }
@@ -340,8 +339,8 @@ fn Reading.add_line(edit self, rules: Convention, line_number: Int, line: Line) 
 
   if read_total(line.text) is some(digits) {
     @total = Total { line_number, digits }
-  } else if line.text[0] is not '0'..='9' | ':' and line.text.cut(':') is (name, some(count)) {
-    @add_heading(rules, name.trim(), count.trim())
+  } else if cut_heading(line.text) is some((name, count)) {
+    @add_heading(rules, name, count)
   } else {
     section = @current
       else fail Refusal.of_line(line_number, "expected a heading such as \"flute: 2 players\"")
@@ -362,6 +361,14 @@ fn Reading.add_line(edit self, rules: Convention, line_number: Int, line: Line) 
   }
 }
 
+// Returns a heading's name and count, from either side of its colon. A name is never empty, and
+// never starts with a digit, so a line such as "1. flute: Ann" is left to be refused as a chair.
+fn cut_heading(line: Str) -> (Str, Str)? {
+  if line.get(0) is some('0'..='9' | ':') { return none }
+  (name, count) = line.cut(':')
+  (name.trim(), (try count).trim())
+}
+
 fn Reading.add_heading(edit self, rules: Convention, section: Str, count: Str) {
   if not rules.has_section(section) {
     fail Refusal.of_section(section, "it isn't a section in the convention")
@@ -378,10 +385,6 @@ fn read_total(line: Str) -> Str? {
 
   digits = without_noun(try line.strip_suffix(" in all"))
   if is_digits(digits) { digits } else { none }
-}
-
-fn is_digits(text: Str) -> Bool {
-  not text.is_empty() and text.bytes.all(byte => byte.is_digit())
 }
 
 // The last digit always stays, so "00" gives "0".

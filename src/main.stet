@@ -77,7 +77,7 @@ fn print_list(sections: [Section]) {
     print_section(section)
   }
 
-  print(chair_list.write_total(sections))
+  print(chair_list.write_total(seating.count_players(sections)))
 }
 
 fn print_section(section: Section) {
@@ -93,7 +93,7 @@ fn print_section(section: Section) {
 fn print_concert(rules: Convention, plan: Concert, is_brief: Bool) {
   print(concert_list.write_summary(plan))
   for at in 0..plan.names.size { print_concert_section(rules, plan, at, is_brief) }
-  print(chair_list.write_ending(plan.count_players()))
+  print(chair_list.write_total(plan.count_players()))
 }
 
 fn print_concert_section(rules: Convention, plan: Concert, at: Int, is_brief: Bool) {

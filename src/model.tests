@@ -200,6 +200,6 @@ pub fn Piece.text(self, known: [Instrument]) -> Text {
   ",{@phrase.before}{words[Int(@spelling) % words.size].typed}{@phrase.after}"
 }
 
-pub fn early_comment_reason(line_number: Int) -> Text {
+pub fn doubling_in_comment_reason(line_number: Int) -> Text {
   "line {line_number} may have a doubling in its comment, but a comment goes after all the doublings"
 }

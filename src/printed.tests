@@ -4,12 +4,12 @@ import ./concert { Concert }
 import ./concert_list
 import ./convention { Convention }
 import ./refusal { Refusal }
-import ./seating { Section }
+import ./seating { Section, count_players }
 
 pub fn list_of(sections: [Section]) -> Text {
   var list = ""
   for section in sections { chair_list.write_section(section, line => list.add(line)) }
-  list + chair_list.write_total(sections)
+  list + chair_list.write_total(count_players(sections))
 }
 
 pub fn list_for(rules: Convention, plan: Concert, is_brief: Bool = false) -> Text {
@@ -18,7 +18,7 @@ pub fn list_for(rules: Convention, plan: Concert, is_brief: Bool = false) -> Tex
     concert_list.write_section(rules, plan, at, is_brief, text => list.add(text))
   }
 
-  list + chair_list.write_ending(plan.count_players())
+  list + chair_list.write_total(plan.count_players())
 }
 
 // Returns no messages if the reader accepts its input.

@@ -29,13 +29,17 @@ pub fn Section.chair(self, index: Int) -> Chair {
   if @spelled_out is some(chairs) { chairs[index] } else { Chair { instruments: [@name] } }
 }
 
+pub fn is_digits(text: Str) -> Bool {
+  not text.is_empty() and text.bytes.all(byte => byte.is_digit())
+}
+
 pub fn parse_headcount(section: Str, text: Str) -> Size {
   claim every headcount: Size {
     if text == signed_decimal(headcount) { succeeds and result == headcount }
   }
 
   if text.is_empty() { fail Refusal.of_section(section, "it has no headcount") }
-  if not text.bytes.all(byte => byte.is_digit()) {
+  if not is_digits(text) {
     fail Refusal.of_section(section, "expected a headcount in plain digits, but found \"{text}\"")
   }
 
