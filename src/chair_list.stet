@@ -6,8 +6,9 @@
 //     tuba: 0 players
 //
 //     2 players in all
-part proofs/list_lines, proofs/whole_list, proofs/list_text, proofs/comments
+part proofs/list_lines, proofs/whole_list, proofs/list_text
 
+import ./chair_comment { may_hold_doubling, may_lose_doubling }
 import ./convention { Convention, is_name }
 import ./proofs/joining
 import ./refusal { Refusal, Source }
@@ -136,12 +137,6 @@ spec fn section_lines(section: Section) -> List<[u8]> {
 // The lines of the sections' list, without their indents.
 pub spec fn lines_of(sections: [Section]) -> [[u8]] {
   sections.flat_map(section_lines) + ["", total_line(sections)]
-}
-
-// The line is a chair's, and its comment may hold one of the chair's doublings. Of the lines that
-// can be read, only a chair's has a dot.
-spec fn may_lose_doubling(rules: Convention, line: Line) -> Bool {
-  line.text.has('.') and may_hold_doubling(rules, line.comment)
 }
 
 // The text is this orchestra's list, once each line is tidied, and its comments are only remarks.
@@ -433,18 +428,4 @@ fn read_chair(line: Str) -> WrittenChair? {
   if words.size > 1 { words[1] = try words[1].strip_prefix("doubling ") }
   if words.has("") { return none }
   WrittenChair { number, words }
-}
-
-// A comment such as "Ann, doubling piccolo" could be a remark, or a name that was put in before the
-// chair's doublings. Each piece that follows a comma is tried, as far as any #.
-pub fn may_hold_doubling(rules: Convention, comment: Str) -> Bool {
-  claim if not comment.has(',') { not result }
-
-  (_, some(rest)) = comment.cut(',') else return false
-  rest.split(',').any(piece => reads_as_doubling(rules, piece.cut('#').0.trim()))
-}
-
-// An instrument's own name may start with "doubling", so the text is tried both ways.
-fn reads_as_doubling(rules: Convention, text: Str) -> Bool {
-  rules.instrument(text) is not none or rules.instrument(text.trim_prefix("doubling ")) is not none
 }

@@ -15,6 +15,7 @@
 // where `collapse` does look at what a comment says:
 //
 //       1. piccolo  # only in Concerto
+import ./chair_comment { may_hold_doubling }
 import ./chair_list { describe, players }
 import ./concert { Concert, chair_in }
 import ./convention { Convention }
@@ -81,17 +82,17 @@ fn write_remark(rules: Convention, plan: Concert, at: Int, index: Int) -> Text? 
     if result is some(remark) {
       remark == "only in " + titles.join("; ")
     } else {
-      chair_list.may_hold_doubling(rules, "only in {titles.join("; ")}")
+      may_hold_doubling(rules, "only in {titles.join("; ")}")
     }
   } else {
     result is none
   }
 
-  claim if result is some(remark) { not chair_list.may_hold_doubling(rules, remark) }
+  claim if result is some(remark) { not may_hold_doubling(rules, remark) }
 
   titles = try plan.only_in(at, index)
   remark = "only in {titles.join("; ")}"
-  if chair_list.may_hold_doubling(rules, remark) { none } else { remark }
+  if may_hold_doubling(rules, remark) { none } else { remark }
 }
 
 fn write_staff_note(staff: Section, index: Int, chair: Chair) -> Text {

@@ -1,5 +1,5 @@
 // Why a comment can't swallow a printed doubling unnoticed.
-part of chair_list
+part of chair_comment
 
 // A comment that starts before any comma of a printed chair's line ends with the last doubling.
 pub proof fn swallowed_doubling_is_noticed(
@@ -16,7 +16,7 @@ pub proof fn swallowed_doubling_is_noticed(
 
   spec last = if comment == before + ", " + name { name.bytes } else { "doubling " + name }
   ends_with_piece(comment, before, " " + last)
-  space_is_trimmed(last)
+  joining.space_is_trimmed(last)
   prove (" " + last).cut('#').0.trim() == last
 }
 

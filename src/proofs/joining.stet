@@ -1,4 +1,4 @@
-// Facts about joined text, which the proofs of both formats use.
+// Facts about joined text, which the proofs of several modules use.
 
 pub proof fn adds_no_byte(parts: [[u8]], separator: [u8], byte: u8) {
   require not separator.has(byte), every part in parts { not part.has(byte) }
@@ -12,4 +12,9 @@ pub proof fn is_undone_by_split(parts: [[u8]], separator: u8) {
   claim parts.join([separator]).parts(separator) == parts
 
   if parts.size > 1 { is_undone_by_split(parts[..parts.size - 1], separator) }
+}
+
+pub proof fn space_is_trimmed(text: [u8]) {
+  require text.size > 0, text[0] > ' ', text[text.size - 1] > ' '
+  claim (" " + text).trim() == text
 }

@@ -16,11 +16,6 @@ proof fn heading_splits(section: Section) {
   claim splits_as_heading(heading_line(section), section)
 }
 
-proof fn space_is_trimmed(text: [u8]) {
-  require text.size > 0, text[0] > ' ', text[text.size - 1] > ' '
-  claim (" " + text).trim() == text
-}
-
 // What stands between the commas of a chair's line, for its first `count` instruments.
 spec fn pieces_of(chair: Chair, count: Int) -> [[u8]] {
   claim if 0 <= count <= chair.instruments.size {
@@ -68,7 +63,7 @@ proof fn chair_line_splits(section: Section, index: Int) {
   prove pieces_of(chair, count).join(",") == " " + instruments_text(chair)
   joining.is_undone_by_split(pieces_of(chair, count), ',')
   prove every i in 0..count { (" " + piece(chair, i)).trim() == piece(chair, i) } by {
-    space_is_trimmed(piece(chair, i))
+    joining.space_is_trimmed(piece(chair, i))
   }
 
   number_reads_back(index + 1, 0)
