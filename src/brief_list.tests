@@ -1,9 +1,9 @@
 // What --brief changes in a concert's list. concert_list.tests also compares it with the model.
 import server/scenarios { CommandResult, run_command, write_file }
-import ./chair_list
 import ./concert
 import ./concert_model { control_fault, has_control, holds_shorthand, two_works }
 import ./convention { Convention }
+import ./list_reader
 import ./main { failure, with_tool }
 import ./model { Pieces, doubling_in_comment_reason, instrument }
 import ./printed { list_for, list_of, messages_of }
@@ -271,12 +271,12 @@ test "whatever follows a comma in a title, a chair is shortened just if collapse
   known = [instrument(["flute"]), instrument(["piccolo", "pic"])]
   title = "Air{start}" + pieces.map(piece => piece.text(known)).join("")
   list = brief_solo_list(rules, title) else return
-  expect list_of(chair_list.read(rules, list)) == solo_list
+  expect list_of(list_reader.read(rules, list)) == solo_list
 
   printed = list.lines()[0].trim_prefix("# ").trim_suffix(": 1 player")
   shortened = solo_list.replace("piccolo\n", "piccolo  # only in {printed}\n")
   if list.ends_with(shortened) { return }
-  expect messages_of(() => chair_list.read(rules, shortened))
+  expect messages_of(() => list_reader.read(rules, shortened))
     == ["flute: {doubling_in_comment_reason(2)}"]
 
   expect list.contains("    # {printed}: flute, doubling piccolo\n    # Interval: tacet\n")
@@ -288,7 +288,7 @@ test "collapse accepts a brief list with any character around an instrument in a
   var tried = 0
   for char in assigned_chars() {
     list = brief_solo_list(rules, "{char}Air,{char}pic{char}") else continue
-    expect list_of(chair_list.read(rules, list)) == solo_list
+    expect list_of(list_reader.read(rules, list)) == solo_list
     tried += 1
   }
 

@@ -1,7 +1,7 @@
 // Which comments make `collapse` refuse a list.
 import server/scenarios { CommandResult, run_command }
-import ./chair_list
 import ./convention
+import ./list_reader
 import ./main { failure, with_tool }
 import ./model { Pieces, Plans, case_of, doubling_in_comment_reason, instruments_of }
 import ./printed { list_of, messages_of }
@@ -63,7 +63,7 @@ test "under any convention, a comment before any comma of a chair's line is refu
     for at, byte in line.bytes {
       if byte != ',' { continue }
       list = edited(case.texts.listed, [(index + 1, line[..at] + comment_of(remark) + line[at..])])
-      expect messages_of(() => chair_list.read(rules, list))
+      expect messages_of(() => list_reader.read(rules, list))
         == ["{section_above(lines, index)}: {doubling_in_comment_reason(index + 1)}"]
     }
   }
@@ -83,7 +83,7 @@ test "a comment with no comma, at the end of any line, changes nothing" (
   ] {
     ending = "{comment_of(text)}\n"
     rules = convention.parse(case.convention.replace("\n", ending))
-    sections = chair_list.read(rules, case.texts.listed.replace("\n", ending))
+    sections = list_reader.read(rules, case.texts.listed.replace("\n", ending))
     expect list_of(sections) == case.texts.listed
   }
 }
@@ -109,9 +109,9 @@ test "a comment is refused just if it's on a chair's line and could hold a doubl
   }
 
   if lines[chosen].starts_with(" ") and pieces.any(piece => piece.phrase.could_double) {
-    expect messages_of(() => chair_list.read(rules, list))
+    expect messages_of(() => list_reader.read(rules, list))
       == ["{section_above(lines, chosen)}: {doubling_in_comment_reason(chosen + 1)}"]
   } else {
-    expect list_of(chair_list.read(rules, list)) == case.texts.listed
+    expect list_of(list_reader.read(rules, list)) == case.texts.listed
   }
 }

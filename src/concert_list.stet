@@ -16,9 +16,9 @@
 //
 //       1. piccolo  # only in Concerto
 import ./chair_comment { may_hold_doubling }
-import ./chair_list { describe, players }
 import ./concert { Concert, chair_in }
 import ./convention { Convention }
+import ./list_writer { describe, players }
 import ./seating { Chair, Section, count_players }
 
 // Returns what comes before the first section.
@@ -44,7 +44,7 @@ pub fn write_section<E>(
   require 0 <= at < plan.names.size
 
   headcount = plan.headcount(at)
-  add(chair_list.write_heading(plan.names[at], headcount))
+  add(list_writer.write_heading(plan.names[at], headcount))
   for index in 0..headcount { add(write_chair(rules, plan, at, index, is_brief)) }
 }
 
@@ -67,7 +67,7 @@ fn write_chair(rules: Convention, plan: Concert, at: Int, index: Int, is_brief: 
 
   chair = plan.chair(at, index)
   remark = if is_brief { write_remark(rules, plan, at, index) } else { none }
-  var text = chair_list.write_numbered(index + 1, chair, remark)
+  var text = list_writer.write_numbered(index + 1, chair, remark)
   if plan.staff is some(staff) { text.add(write_staff_note(staff[at], index, chair)) }
   if remark is none { text.add(write_work_notes(plan, at, index)) }
   text

@@ -6,6 +6,7 @@ import ./model { Plans, case_of }
 import ./printed { list_for, list_of, messages_of }
 import ./samples { LineEnd, assigned_chars, small, solo }
 import ./shorthand
+import ./list_reader
 
 test "a chair's notes are left out only if its instruments come in the same order" with scenarios {
   text = """
@@ -172,7 +173,7 @@ test "a title may look like a chair, and collapse still accepts the list" with s
 test "whatever a title holds, collapse keeps the chairs of any list that's printed" (title: Text) {
   rules = small()
   plan = concert.read(rules, "{title}: 1[pic] 0 0 0\nEncore: 1 1 0 0", "1 0 0 0") catch _ { return }
-  for at, section in chair_list.read(rules, list_for(rules, plan)) {
+  for at, section in list_reader.read(rules, list_for(rules, plan)) {
     expect section.headcount == plan.headcount(at)
     for index in 0..section.headcount { expect section.chair(index) == plan.chair(at, index) }
   }
@@ -195,7 +196,7 @@ test "collapse accepts a list with any character at the start, middle and end of
 
   plan = concert.read(rules, text)
   expect plan.works.size == text.lines().size > 150_000
-  expect list_of(chair_list.read(rules, list_for(rules, plan)))
+  expect list_of(list_reader.read(rules, list_for(rules, plan)))
     == list_of(shorthand.read(rules, "1[1/pic]"))
 }
 

@@ -10,6 +10,8 @@ import ./chair_list
 import ./concert { Concert }
 import ./concert_list
 import ./convention { BadConvention, Convention }
+import ./list_reader
+import ./list_writer
 import ./refusal { Refusal }
 import ./seating { Section }
 import ./shorthand
@@ -59,11 +61,11 @@ fn expand(rules: Convention, text: Str) {
 fn collapse(rules: Convention, text: Str) {
   claim if succeeds {
     io.printed()
-      == shorthand.text_of(rules, seating.abbreviate_all(rules, chair_list.read(rules, text)))
+      == shorthand.text_of(rules, seating.abbreviate_all(rules, list_reader.read(rules, text)))
         + "\n"
   }
 
-  entries = seating.abbreviate_all(rules, chair_list.read(rules, text))
+  entries = seating.abbreviate_all(rules, list_reader.read(rules, text))
   print("{shorthand.write_entries(rules, entries)}\n")
 }
 
@@ -77,7 +79,7 @@ fn print_list(sections: [Section]) {
     print_section(section)
   }
 
-  print(chair_list.write_total(seating.count_players(sections)))
+  print(list_writer.write_total(seating.count_players(sections)))
 }
 
 fn print_section(section: Section) {
@@ -85,7 +87,7 @@ fn print_section(section: Section) {
     io.printed() == chair_list.heading_text(section) + chair_list.chairs_text(section)
   }
 
-  io.with_stdout(add => chair_list.write_section(section, line => add(line))) catch cause {
+  io.with_stdout(add => list_writer.write_section(section, line => add(line))) catch cause {
     fail LostOutput { cause }
   }
 }
@@ -93,7 +95,7 @@ fn print_section(section: Section) {
 fn print_concert(rules: Convention, plan: Concert, is_brief: Bool) {
   print(concert_list.write_summary(plan))
   for at in 0..plan.names.size { print_concert_section(rules, plan, at, is_brief) }
-  print(chair_list.write_total(plan.count_players()))
+  print(list_writer.write_total(plan.count_players()))
 }
 
 fn print_concert_section(rules: Convention, plan: Concert, at: Int, is_brief: Bool) {

@@ -1,15 +1,15 @@
 // Lists and messages as the program words them, for tests that don't run the whole command.
-import ./chair_list
 import ./concert { Concert }
 import ./concert_list
 import ./convention { Convention }
+import ./list_writer
 import ./refusal { Refusal }
 import ./seating { Section, count_players }
 
 pub fn list_of(sections: [Section]) -> Text {
   var list = ""
-  for section in sections { chair_list.write_section(section, line => list.add(line)) }
-  list + chair_list.write_total(count_players(sections))
+  for section in sections { list_writer.write_section(section, line => list.add(line)) }
+  list + list_writer.write_total(count_players(sections))
 }
 
 pub fn list_for(rules: Convention, plan: Concert, is_brief: Bool = false) -> Text {
@@ -18,7 +18,7 @@ pub fn list_for(rules: Convention, plan: Concert, is_brief: Bool = false) -> Tex
     concert_list.write_section(rules, plan, at, is_brief, text => list.add(text))
   }
 
-  list + chair_list.write_total(plan.count_players())
+  list + list_writer.write_total(plan.count_players())
 }
 
 // Returns no messages if the reader accepts its input.

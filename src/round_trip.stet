@@ -9,19 +9,19 @@ pub proof fn expanding_keeps_every_chair(rules: Convention, typed: Str, list: St
 
   spec before = shorthand.read(rules, typed)
 
-  require list == chair_list.text_of(before), chair_list.is_tidy(list)
+  require list == chair_list.text_of(before), list_reader.is_tidy(list)
 
-  claim not (chair_list.read(rules, list) fails _)
-  claim if chair_list.read(rules, list) returns after { seating.have_same_chairs(after, before) }
+  claim not (list_reader.read(rules, list) fails _)
+  claim if list_reader.read(rules, list) returns after { seating.have_same_chairs(after, before) }
 
-  chair_list.printed_text_lists(rules, before, list)
+  list_reader.printed_text_lists(rules, before, list)
 }
 
 // Whatever shorthand `collapse` prints, `expand` accepts it, and finds the chairs of the list.
 pub proof fn collapsing_keeps_every_chair(rules: Convention, list: Str, collapsed: Str) {
-  require chair_list.read(rules, list) succeeds
+  require list_reader.read(rules, list) succeeds
 
-  spec before = chair_list.read(rules, list)
+  spec before = list_reader.read(rules, list)
 
   require seating.abbreviate_all(rules, before) returns _
 

@@ -1,7 +1,7 @@
 // From shorthand to a list and back, with good input and with damaged input.
 import server/scenarios { CommandResult, run_command, write_file }
-import ./chair_list
 import ./convention
+import ./list_reader
 import ./main { with_tool }
 import ./model { Plans, Player, case_of, instrument, section_texts }
 import ./printed { list_of }
@@ -88,14 +88,14 @@ test "shorthand with any one slip names a section, or else survives the round tr
   }
 
   list = list_of(sections)
-  entries = seating.abbreviate_all(rules, chair_list.read(rules, list))
+  entries = seating.abbreviate_all(rules, list_reader.read(rules, list))
   collapsed = shorthand.write_entries(rules, entries)
   expect list_of(shorthand.read(rules, collapsed)) == list
 }
 
 test "no text makes a reader panic" (position: u16, junk: Text) {
   at = Int(position) % sample_list.size
-  _ = chair_list.read(small(), sample_list[..at] + junk + sample_list[at..]) catch _ {}
+  _ = list_reader.read(small(), sample_list[..at] + junk + sample_list[at..]) catch _ {}
   _ = shorthand.read(small(), junk) catch _ {}
   _ = convention.parse(junk) catch _ {}
 }

@@ -1,6 +1,6 @@
 import server/scenarios { CommandResult, run_command, write_file }
-import ./chair_list
 import ./convention { BadConvention }
+import ./list_reader
 import ./main { failure, with_tool }
 import ./model { Plans, case_of }
 import ./printed { messages_of }
@@ -109,7 +109,7 @@ test "an invisible character isn't ignored at the start of a convention's or a l
     ..,
   }
 
-  expect messages_of(() => chair_list.read(small(), "\u{200b}# Spring\n{sample_list}"))
+  expect messages_of(() => list_reader.read(small(), "\u{200b}# Spring\n{sample_list}"))
     == ["line 1: expected a heading such as \"flute: 2 players\""]
 }
 

@@ -1,5 +1,5 @@
 // Why each line of a written list reads back.
-part of chair_list
+part of list_reader
 
 // Cutting the line at its colon gives the section's name and headcount.
 spec fn splits_as_heading(line: [u8], section: Section) -> Bool {

@@ -1,5 +1,5 @@
 // Why a printed list splits into the lines that were written.
-part of chair_list
+part of list_reader
 
 spec fn trimmed_lines(text: [u8]) -> [[u8]] { text.line_list().map(line => line.trim()) }
 

@@ -1,5 +1,5 @@
 // Why a whole written list reads back, given that each of its lines does.
-part of chair_list
+part of list_reader
 
 // The number of lines that the first `count` sections take.
 spec fn start_of(sections: [Section], count: Int) -> Int {
