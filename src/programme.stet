@@ -106,7 +106,7 @@ fn read_work(
 
   title = before.trim()
   if title.is_empty() { fail Refusal.of_line(line_number, "the work has no title") }
-  if shorthand.follows_any_colon(rules, title) {
+  if title_holds_shorthand(rules, title) {
     fail Refusal.of_line(
       line_number,
       "the title holds shorthand, but each work needs a line of its own",
@@ -130,4 +130,62 @@ pub fn read_shorthand(rules: Convention, source: Source, text: Str) -> List<Sect
   shorthand.read(rules, text) catch refused {
     fail Refusal { faults: refused.faults.map(fault => Fault { ..fault, source }) }
   }
+}
+
+// Returns true if any colon in a tidy title is followed by a run of headcounts, one for each
+// section. That's what's left when two works' lines are run together.
+//
+// Brackets may hold anything, even a colon that starts a run of its own, so many runs can be inside
+// brackets at once. Following each in turn would be slow on a title with very many colons. But they
+// all go on from the same ], and so gain the same headcounts from there. If any of them gets
+// enough, the longest does, so that's the only one to keep.
+fn title_holds_shorthand(rules: Convention, title: Str) -> Bool {
+  enough = rules.count_sections()
+  var longest_in_brackets = 0
+  for at, byte in title.bytes {
+    earlier = match byte {
+      ':' => 0
+      ']' if longest_in_brackets > 0 => replace(edit longest_in_brackets, 0)
+      else => continue
+    }
+
+    run = follow_run(title[at + 1..], earlier, enough)
+    if run.length >= enough { return true }
+    if run.opens_brackets { longest_in_brackets = max(longest_in_brackets, run.length) }
+  }
+
+  false
+}
+
+// Headcounts in a row. If the last one opens brackets, the run may go on after they close.
+data Run { length: Int, opens_brackets: Bool = false }
+
+// Adds the headcounts at the start of the text to a run that has `earlier` ones, until it has
+// enough.
+fn follow_run(text: Str, earlier: Int, enough: Size) -> Run {
+  var run = Run { length: earlier }, rest = text
+  while run.length < enough {
+    rest = after_headcount(rest, is_first: run.length == 0) else break
+    run = Run { length: run.length + 1, opens_brackets: rest.trim_prefix(" ").starts_with("[") }
+  }
+
+  run
+}
+
+// Returns what follows the next headcount's digits, or none if something else comes first. Any but
+// the first headcount needs a space before it, or a dash between spaces.
+fn after_headcount(text: Str, is_first: Bool) -> Str? {
+  var rest = text.trim_prefix(" ")
+  if not is_first {
+    if not text.starts_with(" ") { return none }
+    for dash in shorthand.dashes {
+      if rest.strip_prefix(dash)?.strip_prefix(" ") is some(after) {
+        rest = after
+        break
+      }
+    }
+  }
+
+  (digits, after) = unicode.split_prefix_where(rest, char => char.is_digit())
+  if digits.is_empty() { none } else { after }
 }

@@ -1,14 +1,13 @@
 // The shorthand, such as `3[1.2.3/pic] 2 2 2 - 4 2 3 1`.
 part proofs/shorthand
 
-import unicode
 import ./convention { Convention, is_name }
 import ./proofs/joining
 import ./refusal { Refusal, blames }
 import ./seating { Entry, Section, WrittenChair, is_writable, is_writable_chair, parse_headcount }
 import ./tidying { tidy }
 
-const dashes: List<Text> = ["-", "--", "–", "—"]
+pub const dashes: List<Text> = ["-", "--", "–", "—"]
 
 // The next few functions say exactly how entries are spelled, for the claims of the writer and the
 // reader.
@@ -231,43 +230,6 @@ fn read_chair(section: Str, place: Int, text: Str) -> WrittenChair {
   number = words[0].parse_digits(10)
   if number is not none { words[0] = section }
   WrittenChair { number, words }
-}
-
-// Returns true if any colon in tidy text is followed by a headcount for each section. Brackets may
-// hold anything, even a colon that starts a run of its own, so it follows all the runs in one pass.
-pub fn follows_any_colon(convention: Convention, text: Str) -> Bool {
-  var waiting = 0  // the most headcounts of any run that goes on after the next ]
-  for at, byte in text.bytes {
-    if byte != ':' and not (byte == ']' and waiting > 0) { continue }
-    var count = if byte == ':' { 0 } else { replace(edit waiting, 0) }
-    var rest = text[at + 1..]
-    loop {
-      rest = after_headcount(rest, is_first: count == 0) else break
-      count += 1
-      if count >= convention.count_sections() { return true }
-      if rest.trim_prefix(" ").starts_with("[") { waiting = max(waiting, count) }
-    }
-  }
-
-  false
-}
-
-// Returns what follows the next headcount's digits, or none if something else comes first. Any but
-// the first headcount needs a space before it, or a dash between spaces.
-fn after_headcount(text: Str, is_first: Bool) -> Str? {
-  var rest = text.trim_prefix(" ")
-  if not is_first {
-    if not text.starts_with(" ") { return none }
-    for dash in dashes {
-      if rest.strip_prefix(dash)?.strip_prefix(" ") is some(after) {
-        rest = after
-        break
-      }
-    }
-  }
-
-  (digits, after) = unicode.split_prefix_where(rest, char => char.is_digit())
-  if digits.is_empty() { none } else { after }
 }
 
 // Writes one line.
