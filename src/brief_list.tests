@@ -244,21 +244,21 @@ test "a title that ends like a doubling keeps the notes of its own chairs alone"
 
 // Returns a brief list in which the flute plays only in one work, or none if the title would
 // end its line or start a comment, or is rightly refused.
-fn brief_solo_list(rules: Convention, title: Str) -> Text? {
+fn brief_solo_list(convention: Convention, title: Str) -> Text? {
   line = "{title}: 1[1/pic]"
   if tidying.tidy_lines(line) != [tidying.Line { text: tidying.tidy(line) }] { return none }
 
   if holds_shorthand(tidying.tidy(title), 1) {
-    expect messages_of(() => concert.read(rules, line)) == ["line 1: {two_works}"]
+    expect messages_of(() => concert.read(convention, line)) == ["line 1: {two_works}"]
     return none
   }
 
   if has_control(title) {
-    expect messages_of(() => concert.read(rules, line)) == ["line 1: {control_fault}"]
+    expect messages_of(() => concert.read(convention, line)) == ["line 1: {control_fault}"]
     return none
   }
 
-  list_for(rules, concert.read(rules, "{line}\nInterval: 0"), is_brief: true)
+  list_for(convention, concert.read(convention, "{line}\nInterval: 0"), is_brief: true)
 }
 
 const solo_list = "flute: 1 player\n  1. flute, doubling piccolo\n\n1 player in all\n"
@@ -267,16 +267,16 @@ test "whatever follows a comma in a title, a chair is shortened just if collapse
   start: Text,
   pieces: Pieces,
 ) {
-  rules = solo()
+  convention = solo()
   known = [instrument(["flute"]), instrument(["piccolo", "pic"])]
   title = "Air{start}" + pieces.map(piece => piece.text(known)).join("")
-  list = brief_solo_list(rules, title) else return
-  expect list_of(list_reader.read(rules, list)) == solo_list
+  list = brief_solo_list(convention, title) else return
+  expect list_of(list_reader.read(convention, list)) == solo_list
 
   printed = list.lines()[0].trim_prefix("# ").trim_suffix(": 1 player")
   shortened = solo_list.replace("piccolo\n", "piccolo  # only in {printed}\n")
   if list.ends_with(shortened) { return }
-  expect messages_of(() => list_reader.read(rules, shortened))
+  expect messages_of(() => list_reader.read(convention, shortened))
     == ["flute: {doubling_in_comment_reason(2)}"]
 
   expect list.contains("    # {printed}: flute, doubling piccolo\n    # Interval: tacet\n")
@@ -284,11 +284,11 @@ test "whatever follows a comma in a title, a chair is shortened just if collapse
 
 test "collapse accepts a brief list with any character around an instrument in a title" {
   set_time_limit(120s)
-  rules = solo()
+  convention = solo()
   var tried = 0
   for char in assigned_chars() {
-    list = brief_solo_list(rules, "{char}Air,{char}pic{char}") else continue
-    expect list_of(list_reader.read(rules, list)) == solo_list
+    list = brief_solo_list(convention, "{char}Air,{char}pic{char}") else continue
+    expect list_of(list_reader.read(convention, list)) == solo_list
     tried += 1
   }
 

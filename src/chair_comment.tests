@@ -57,13 +57,13 @@ test "under any convention, a comment before any comma of a chair's line is refu
   remark: Text,
 ) {
   case = case_of(plans, with_miscounts: false)
-  rules = convention.parse(case.convention)
+  convention = convention.parse(case.convention)
   lines = case.texts.listed.lines()
   for index, line in lines {
     for at, byte in line.bytes {
       if byte != ',' { continue }
       list = edited(case.texts.listed, [(index + 1, line[..at] + comment_of(remark) + line[at..])])
-      expect messages_of(() => list_reader.read(rules, list))
+      expect messages_of(() => list_reader.read(convention, list))
         == ["{section_above(lines, index)}: {doubling_in_comment_reason(index + 1)}"]
     }
   }
@@ -82,8 +82,8 @@ test "a comment with no comma, at the end of any line, changes nothing" (
     "{remark.replace(",", "")} # {name}",
   ] {
     ending = "{comment_of(text)}\n"
-    rules = convention.parse(case.convention.replace("\n", ending))
-    sections = list_reader.read(rules, case.texts.listed.replace("\n", ending))
+    convention = convention.parse(case.convention.replace("\n", ending))
+    sections = list_reader.read(convention, case.texts.listed.replace("\n", ending))
     expect list_of(sections) == case.texts.listed
   }
 }
@@ -96,7 +96,7 @@ test "a comment is refused just if it's on a chair's line and could hold a doubl
   case = case_of(plans, with_miscounts: false)
   known = instruments_of(plans)
   comment = " # Ann" + pieces.map(piece => piece.text(known)).join("")
-  rules = convention.parse(case.convention.replace("\n", "{comment}\n"))
+  convention = convention.parse(case.convention.replace("\n", "{comment}\n"))
 
   // Every line that isn't a chair's gets the comment, and so does the chosen one.
   lines = case.texts.listed.lines()
@@ -109,9 +109,9 @@ test "a comment is refused just if it's on a chair's line and could hold a doubl
   }
 
   if lines[chosen].starts_with(" ") and pieces.any(piece => piece.phrase.could_double) {
-    expect messages_of(() => list_reader.read(rules, list))
+    expect messages_of(() => list_reader.read(convention, list))
       == ["{section_above(lines, chosen)}: {doubling_in_comment_reason(chosen + 1)}"]
   } else {
-    expect list_of(list_reader.read(rules, list)) == case.texts.listed
+    expect list_of(list_reader.read(convention, list)) == case.texts.listed
   }
 }

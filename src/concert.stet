@@ -23,36 +23,38 @@ pub type Concert {
   }
 
 // Reports the staff's faults and then the programme's, all in one run.
-pub fn read(rules: Convention, text: Str, staff_text: Text? = none) -> Concert fails Refusal {
+pub fn read(convention: Convention, text: Str, staff_text: Text? = none) -> Concert fails Refusal {
   // The works are the programme's, whatever the staff, and any fault in either refuses the concert.
   claim if succeeds {
-    programme.read(rules, text) returns works and result.works == works
+    programme.read(convention, text) returns works and result.works == works
   }
 
-  claim if succeeds { result.names == rules.sections() }
+  claim if succeeds { result.names == convention.sections() }
   claim if staff_text is some(typed) {
-    succeeds == (programme.read(rules, text) succeeds and shorthand.read(rules, typed) succeeds)
-      and if succeeds { result.staff == shorthand.read(rules, typed) }
+    succeeds
+        == (programme.read(convention, text) succeeds
+          and shorthand.read(convention, typed) succeeds)
+      and if succeeds { result.staff == shorthand.read(convention, typed) }
   } else {
-    succeeds == (programme.read(rules, text) succeeds) and if succeeds { result.staff is none }
+    succeeds == (programme.read(convention, text) succeeds) and if succeeds { result.staff is none }
   }
 
   var faults = List<Fault>()
-  staff = read_staff(rules, staff_text) catch refused {
+  staff = read_staff(convention, staff_text) catch refused {
     faults = refused.faults
     none
   }
 
-  works = programme.read(rules, text) catch refused {
+  works = programme.read(convention, text) catch refused {
     fail Refusal { faults: faults + refused.faults }
   }
 
   if not faults.is_empty() { fail Refusal { faults } }
-  Concert { names: rules.sections(), works, staff }
+  Concert { names: convention.sections(), works, staff }
 }
 
-fn read_staff(rules: Convention, text: Text?) -> List<Section>? {
-  programme.read_shorthand(rules, :staff, try text)
+fn read_staff(convention: Convention, text: Text?) -> List<Section>? {
+  programme.read_shorthand(convention, :staff, try text)
 }
 
 // The section has a chair at this index, and that chair has the instrument.

@@ -35,7 +35,7 @@ pub fn write_summary(plan: Concert) -> Text {
 
 // Passes a section to `add` a chair at a time, since a few digits of shorthand can make a long one.
 pub fn write_section<E>(
-  rules: Convention,
+  convention: Convention,
   plan: Concert,
   at: Int,
   is_brief: Bool,
@@ -45,10 +45,10 @@ pub fn write_section<E>(
 
   headcount = plan.headcount(at)
   add(list_writer.write_heading(plan.names[at], headcount))
-  for index in 0..headcount { add(write_chair(rules, plan, at, index, is_brief)) }
+  for index in 0..headcount { add(write_chair(convention, plan, at, index, is_brief)) }
 }
 
-fn write_chair(rules: Convention, plan: Concert, at: Int, index: Int, is_brief: Bool) -> Text {
+fn write_chair(convention: Convention, plan: Concert, at: Int, index: Int, is_brief: Bool) -> Text {
   proved require 0 <= at < plan.names.size and 0 <= index < plan.headcount(at)
 
   // A chair has its work notes or else its remark, and --brief changes nothing more.
@@ -59,14 +59,14 @@ fn write_chair(rules: Convention, plan: Concert, at: Int, index: Int, is_brief: 
     ""
   }
 
-  claim if is_brief and write_remark(rules, plan, at, index) is some(remark) {
+  claim if is_brief and write_remark(convention, plan, at, index) is some(remark) {
     result == line + "  # " + remark + "\n" + staff_note
   } else {
     result == line + "\n" + staff_note + write_work_notes(plan, at, index)
   }
 
   chair = plan.chair(at, index)
-  remark = if is_brief { write_remark(rules, plan, at, index) } else { none }
+  remark = if is_brief { write_remark(convention, plan, at, index) } else { none }
   var text = list_writer.write_numbered(index + 1, chair, remark)
   if plan.staff is some(staff) { text.add(write_staff_note(staff[at], index, chair)) }
   if remark is none { text.add(write_work_notes(plan, at, index)) }
@@ -75,24 +75,24 @@ fn write_chair(rules: Convention, plan: Concert, at: Int, index: Int, is_brief: 
 
 // Returns none if the chair has to keep its work notes. That includes one whose remark `collapse`
 // would refuse, as it does "only in Duo for flute, oboe".
-fn write_remark(rules: Convention, plan: Concert, at: Int, index: Int) -> Text? {
+fn write_remark(convention: Convention, plan: Concert, at: Int, index: Int) -> Text? {
   require 0 <= at < plan.names.size and index >= 0
 
   claim if plan.only_in(at, index) is some(titles) {
     if result is some(remark) {
       remark == "only in " + titles.join("; ")
     } else {
-      may_hold_doubling(rules, "only in {titles.join("; ")}")
+      may_hold_doubling(convention, "only in {titles.join("; ")}")
     }
   } else {
     result is none
   }
 
-  claim if result is some(remark) { not may_hold_doubling(rules, remark) }
+  claim if result is some(remark) { not may_hold_doubling(convention, remark) }
 
   titles = try plan.only_in(at, index)
   remark = "only in {titles.join("; ")}"
-  if may_hold_doubling(rules, remark) { none } else { remark }
+  if may_hold_doubling(convention, remark) { none } else { remark }
 }
 
 fn write_staff_note(staff: Section, index: Int, chair: Chair) -> Text {

@@ -171,9 +171,12 @@ test "a title may look like a chair, and collapse still accepts the list" with s
 
 // The text may also end its line or make a comment of it, so the works aren't known in advance.
 test "whatever a title holds, collapse keeps the chairs of any list that's printed" (title: Text) {
-  rules = small()
-  plan = concert.read(rules, "{title}: 1[pic] 0 0 0\nEncore: 1 1 0 0", "1 0 0 0") catch _ { return }
-  for at, section in list_reader.read(rules, list_for(rules, plan)) {
+  convention = small()
+  plan = concert.read(convention, "{title}: 1[pic] 0 0 0\nEncore: 1 1 0 0", "1 0 0 0") catch _ {
+    return
+  }
+
+  for at, section in list_reader.read(convention, list_for(convention, plan)) {
     expect section.headcount == plan.headcount(at)
     for index in 0..section.headcount { expect section.chair(index) == plan.chair(at, index) }
   }
@@ -181,31 +184,31 @@ test "whatever a title holds, collapse keeps the chairs of any list that's print
 
 test "collapse accepts a list with any character at the start, middle and end of a title" {
   set_time_limit(120s)
-  rules = solo()
+  convention = solo()
   var text = "Encore: 1\n"
   for char in assigned_chars() {
     // These would end the programme's line, or start its comment.
     if char == '#' or LineEnd.all.any(end => end.text == "{char}") { continue }
     line = "{char}No. {Int(char)}. {char}flute, doubling piccolo{char}: 1[pic]\n"
     if has_control("{char}") {
-      expect messages_of(() => concert.read(rules, line)) == ["line 1: {control_fault}"]
+      expect messages_of(() => concert.read(convention, line)) == ["line 1: {control_fault}"]
     } else {
       text.add(line)
     }
   }
 
-  plan = concert.read(rules, text)
+  plan = concert.read(convention, text)
   expect plan.works.size == text.lines().size > 150_000
-  expect list_of(list_reader.read(rules, list_for(rules, plan)))
-    == list_of(shorthand.read(rules, "1[1/pic]"))
+  expect list_of(list_reader.read(convention, list_for(convention, plan)))
+    == list_of(shorthand.read(convention, "1[1/pic]"))
 }
 
 test "no title puts a control character into a list" {
   char = Char(u8(each(0..=0xff)))
   title = each("{char}Air", "A{char}ir", "Air{char}")
-  rules = solo()
-  plan = concert.read(rules, "{title}: 1\nInterval: 0") catch _ { return }
+  convention = solo()
+  plan = concert.read(convention, "{title}: 1\nInterval: 0") catch _ { return }
   for is_brief in [false, true] {
-    expect not list_for(rules, plan, is_brief).replace("\n", "").char_list().any(is_control)
+    expect not list_for(convention, plan, is_brief).replace("\n", "").char_list().any(is_control)
   }
 }

@@ -72,8 +72,8 @@ test "a convention keeps the whole of a name, whatever mark is in it, or else re
   for mark in marks() {
     typed = "{name[..at]}{mark}{name[at..]}"
     whole = tidy(typed)
-    rules = parse("sections: tuba\nhn = {typed}") catch _ { continue }
-    expect rules.instrument("hn") == whole
+    convention = parse("sections: tuba\nhn = {typed}") catch _ { continue }
+    expect convention.instrument("hn") == whole
   }
 }
 

@@ -46,41 +46,41 @@ spec fn has_right_total(text: Str, sections: [Section]) -> Bool {
 }
 
 // The text is this orchestra's list, once each line is tidied, and its comments are only remarks.
-pub spec fn lists(rules: Convention, text: Str, sections: [Section]) -> Bool {
+pub spec fn lists(convention: Convention, text: Str, sections: [Section]) -> Bool {
   lines = tidy_lines(text)
-  is_orchestra(rules, sections)
+  is_orchestra(convention, sections)
     and lines.size == lines_of(sections).size
     and every i in 0..lines.size {
-      lines[i].text == lines_of(sections)[i] and not may_lose_doubling(rules, lines[i])
+      lines[i].text == lines_of(sections)[i] and not may_lose_doubling(convention, lines[i])
     }
 }
 
 // Returns the checked sections in the convention's order, whatever their order in the list.
-pub fn read(rules: Convention, text: Str) -> List<Section> {
-  claim if succeeds { is_orchestra(rules, result) }
+pub fn read(convention: Convention, text: Str) -> List<Section> {
+  claim if succeeds { is_orchestra(convention, result) }
 
   // No chair's comment may hold a doubling.
   claim if succeeds {
-    every line in tidy_lines(text) { not may_lose_doubling(rules, line) }
+    every line in tidy_lines(text) { not may_lose_doubling(convention, line) }
   }
 
   // A list that's otherwise right is accepted exactly when any total that it states is right too.
   claim if succeeds { has_right_total(text, result) }
-  claim if read_lines(rules, text) returns found
-      and found.entries(rules) returns entries
-      and seating.check_entries(rules, entries) returns checked {
+  claim if read_lines(convention, text) returns found
+      and found.entries(convention) returns entries
+      and seating.check_entries(convention, entries) returns checked {
     succeeds == has_right_total(text, checked)
   }
 
   // A written list reads back with the same chairs.
   claim every written: List<Section> {
-    if lists(rules, text, written) { succeeds and seating.have_same_chairs(result, written) }
+    if lists(convention, text, written) { succeeds and seating.have_same_chairs(result, written) }
   }
 
-  reading = read_lines(rules, text)
+  reading = read_lines(convention, text)
 
   // The sections are checked before the total, since they say better where a fault is.
-  sections = seating.check_entries(rules, reading.entries(rules))
+  sections = seating.check_entries(convention, reading.entries(convention))
   counted = count_players(sections)
   if reading.total is some(total) and without_leading_zeros(total.digits) != "{counted}" {
     fail Refusal.of_line(
@@ -92,9 +92,9 @@ pub fn read(rules: Convention, text: Str) -> List<Section> {
   sections
 }
 
-fn read_lines(rules: Convention, text: Str) -> Reading {
+fn read_lines(convention: Convention, text: Str) -> Reading {
   claim if succeeds {
-    every line in tidy_lines(text) { not may_lose_doubling(rules, line) }
+    every line in tidy_lines(text) { not may_lose_doubling(convention, line) }
   }
 
   claim if succeeds {
@@ -110,14 +110,14 @@ fn read_lines(rules: Convention, text: Str) -> Reading {
   }
 
   claim every written: List<Section> {
-    if lists(rules, text, written) { succeeds and has_read_all(result, written) }
+    if lists(convention, text, written) { succeeds and has_read_all(result, written) }
   }
 
   var reading = Reading {}
   lines = tidy_lines(text)
   for index, line in lines {
     // Reading would have stopped at a comment that may hold a doubling.
-    invariant every i in 0..index { not may_lose_doubling(rules, lines[i]) }
+    invariant every i in 0..index { not may_lose_doubling(convention, lines[i]) }
 
     // A total is never replaced, since nothing can follow it.
     invariant every i in 0..index {
@@ -127,26 +127,28 @@ fn read_lines(rules: Convention, text: Str) -> Reading {
     }
 
     invariant every written: List<Section> {
-      if lists(rules, text, written) { has_read(reading, written, index) }
+      if lists(convention, text, written) { has_read(reading, written, index) }
     }
 
     spec before = reading
     prove every written: List<Section> {
-      if lists(rules, text, written) { is_expected(rules, before, written, index, line.text) }
+      if lists(convention, text, written) {
+        is_expected(convention, before, written, index, line.text)
+      }
     } by {
-      next_line_is_expected(rules, before, written, index)
+      next_line_is_expected(convention, before, written, index)
     }
 
-    reading.add_line(rules, index + 1, line)
+    reading.add_line(convention, index + 1, line)
     prove every written: List<Section> {
-      if lists(rules, text, written) { has_read(reading, written, index + 1) }
+      if lists(convention, text, written) { has_read(reading, written, index + 1) }
     } by {
-      reading_goes_on(rules, before, reading, written, index)
+      reading_goes_on(convention, before, reading, written, index)
     }
   }
 
   prove every written: List<Section> {
-    if lists(rules, text, written) { has_read_all(reading, written) }
+    if lists(convention, text, written) { has_read_all(reading, written) }
   } by {
     reading_ends(reading, written)
   }
@@ -154,17 +156,17 @@ fn read_lines(rules: Convention, text: Str) -> Reading {
   reading
 }
 
-fn Reading.entries(self, rules: Convention) -> List<Entry> {
-  claim if succeeds { result.map(entry => entry.section) == rules.sections() }
+fn Reading.entries(self, convention: Convention) -> List<Entry> {
+  claim if succeeds { result.map(entry => entry.section) == convention.sections() }
   claim every written: List<Section> {
-    if is_orchestra(rules, written) and has_read_all(self, written) {
+    if is_orchestra(convention, written) and has_read_all(self, written) {
       succeeds and every i in 0..written.size {
-        is_sound(rules, result[i]) and describes(rules, result[i], written[i])
+        is_sound(convention, result[i]) and describes(convention, result[i], written[i])
       }
     }
   }
 
-  rules.sections().map(section => @entry(section))
+  convention.sections().map(section => @entry(section))
 }
 
 fn Reading.entry(self, section: Str) -> Entry {
@@ -176,14 +178,14 @@ fn Reading.entry(self, section: Str) -> Entry {
   Entry { section, headcount: listed.headcount, chairs: listed.chairs }
 }
 
-fn Reading.add_line(edit self, rules: Convention, line_number: Int, line: Line) {
+fn Reading.add_line(edit self, convention: Convention, line_number: Int, line: Line) {
   claim if old @total is not none { @total == old @total }
   claim if old @total is none and @total is some(total) { states_total(line.text, total.digits) }
   claim every digits: Text {
     if succeeds and states_total(line.text, digits) { @total?.digits == digits }
   }
 
-  claim if may_lose_doubling(rules, line) { fails }
+  claim if may_lose_doubling(convention, line) { fails }
 
   // A refusal names the section that the line is under, or the one that it tries to begin, or else
   // the line itself.
@@ -200,7 +202,7 @@ fn Reading.add_line(edit self, rules: Convention, line_number: Int, line: Line) 
   // A heading is refused if its section is unknown, or has had one already.
   claim every section: Section {
     if succeeds and splits_as_heading(line.text, section) {
-      rules.has_section(section.name) and not (old @sections).has(section.name)
+      convention.has_section(section.name) and not (old @sections).has(section.name)
     }
   }
 
@@ -216,7 +218,7 @@ fn Reading.add_line(edit self, rules: Convention, line_number: Int, line: Line) 
   claim every section: Section {
     if is_open
         and splits_as_heading(line.text, section)
-        and rules.has_section(section.name)
+        and convention.has_section(section.name)
         and not (old @sections).has(section.name) {
       succeeds and adds_heading(old self, self, section)
     }
@@ -226,7 +228,7 @@ fn Reading.add_line(edit self, rules: Convention, line_number: Int, line: Line) 
     every chair: Chair {
       if is_open
           and splits_as_chair(line.text, place, chair)
-          and not may_lose_doubling(rules, line)
+          and not may_lose_doubling(convention, line)
           and old @current is some(name) {
         succeeds and adds_chair(old self, self, name, place, chair)
       }
@@ -241,7 +243,7 @@ fn Reading.add_line(edit self, rules: Convention, line_number: Int, line: Line) 
   if read_total(line.text) is some(digits) {
     @total = Total { line_number, digits }
   } else if cut_heading(line.text) is some((name, count)) {
-    @add_heading(rules, name, count)
+    @add_heading(convention, name, count)
   } else {
     section = @current
       else fail Refusal.of_line(line_number, "expected a heading such as \"flute: 2 players\"")
@@ -251,7 +253,7 @@ fn Reading.add_line(edit self, rules: Convention, line_number: Int, line: Line) 
       "line {line_number}, \"{line.text}\", isn't a chair such as \"3. flute, doubling piccolo\"",
     )
 
-    if may_hold_doubling(rules, line.comment) {
+    if may_hold_doubling(convention, line.comment) {
       fail Refusal.of_section(
         section,
         "line {line_number} may have a doubling in its comment, but a comment goes after all the doublings",
@@ -270,8 +272,8 @@ fn cut_heading(line: Str) -> (Str, Str)? {
   (name.trim(), (try count).trim())
 }
 
-fn Reading.add_heading(edit self, rules: Convention, section: Str, count: Str) {
-  if not rules.has_section(section) {
+fn Reading.add_heading(edit self, convention: Convention, section: Str, count: Str) {
+  if not convention.has_section(section) {
     fail Refusal.of_section(section, "it isn't a section in the convention")
   }
 

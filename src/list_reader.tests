@@ -129,10 +129,10 @@ test "a list is accepted just if any total has the right value, whatever zeros l
   other: u8,
 ) {
   case = case_of(plans, with_miscounts: false)
-  rules = convention.parse(case.convention)
+  convention = convention.parse(case.convention)
   zeros = "0".repeat(zero_count)
   sections = padded_sections(case.texts.listed, zeros)
-  expect list_of(read(rules, sections)) == case.texts.listed
+  expect list_of(read(convention, sections)) == case.texts.listed
 
   lines = case.texts.listed.lines()
   players = i128(lines.count(line => line.starts_with(" ")))
@@ -140,9 +140,9 @@ test "a list is accepted just if any total has the right value, whatever zeros l
   for total in [players, 0, players + 1, players * 10, players + (i128(1) << 64), i128(other)] {
     list = "{sections}\n{zeros}{total} players in all\n"
     if total == players {
-      expect list_of(read(rules, list)) == case.texts.listed
+      expect list_of(read(convention, list)) == case.texts.listed
     } else {
-      expect messages_of(() => read(rules, list))
+      expect messages_of(() => read(convention, list))
         == ["line {lines.size}: the total is {zeros}{total}, but the sections have {counted}"]
     }
   }

@@ -50,23 +50,25 @@ fn read_input(path: Path?) -> Text {
   io.reader_or_stdin(path).read_all().into_text() else fail InputNotText {}
 }
 
-fn expand(rules: Convention, text: Str) {
+fn expand(convention: Convention, text: Str) {
   claim if succeeds {
-    io.printed() == chair_list.text_of(shorthand.read(rules, text))
+    io.printed() == chair_list.text_of(shorthand.read(convention, text))
   }
 
-  print_list(shorthand.read(rules, text))
+  print_list(shorthand.read(convention, text))
 }
 
-fn collapse(rules: Convention, text: Str) {
+fn collapse(convention: Convention, text: Str) {
   claim if succeeds {
     io.printed()
-      == shorthand.text_of(rules, seating.abbreviate_all(rules, list_reader.read(rules, text)))
-        + "\n"
+      == shorthand.text_of(
+        convention,
+        seating.abbreviate_all(convention, list_reader.read(convention, text)),
+      ) + "\n"
   }
 
-  entries = seating.abbreviate_all(rules, list_reader.read(rules, text))
-  print("{shorthand.write_entries(rules, entries)}\n")
+  entries = seating.abbreviate_all(convention, list_reader.read(convention, text))
+  print("{shorthand.write_entries(convention, entries)}\n")
 }
 
 // It goes a section at a time, since a proof can't follow nested loops inside one `with_stdout`.
@@ -92,17 +94,17 @@ fn print_section(section: Section) {
   }
 }
 
-fn print_concert(rules: Convention, plan: Concert, is_brief: Bool) {
+fn print_concert(convention: Convention, plan: Concert, is_brief: Bool) {
   print(concert_list.write_summary(plan))
-  for at in 0..plan.names.size { print_concert_section(rules, plan, at, is_brief) }
+  for at in 0..plan.names.size { print_concert_section(convention, plan, at, is_brief) }
   print(list_writer.write_total(plan.count_players()))
 }
 
-fn print_concert_section(rules: Convention, plan: Concert, at: Int, is_brief: Bool) {
+fn print_concert_section(convention: Convention, plan: Concert, at: Int, is_brief: Bool) {
   require 0 <= at < plan.names.size
 
   io.with_stdout(
-    add => concert_list.write_section(rules, plan, at, is_brief, text => add(text))
+    add => concert_list.write_section(convention, plan, at, is_brief, text => add(text))
   ) catch cause {
     fail LostOutput { cause }
   }
@@ -118,13 +120,16 @@ fn run(options: Options) {
   // Whatever goes wrong with the input, no part of a conversion is printed.
   claim succeeds or fails LostOutput or io.printed() == ""
 
-  rules = convention.parse(io.read_text(options.convention.path()))
+  convention = convention.parse(io.read_text(options.convention.path()))
   match options.command {
-    :expand(some(text)) => expand(rules, text)
-    :expand(none) => expand(rules, tidying.without_byte_order_mark(read_input(none)))
-    :collapse(list) => collapse(rules, read_input(list?.path()))
-    :concert(file, given) =>
-      print_concert(rules, concert.read(rules, read_input(file?.path()), given.staff), given.brief)
+    :expand(some(text)) => expand(convention, text)
+    :expand(none) => expand(convention, tidying.without_byte_order_mark(read_input(none)))
+    :collapse(list) => collapse(convention, read_input(list?.path()))
+    :concert(file, given) => print_concert(
+      convention,
+      concert.read(convention, read_input(file?.path()), given.staff),
+      given.brief,
+    )
   }
 }
 

@@ -12,10 +12,10 @@ pub fn list_of(sections: [Section]) -> Text {
   list + list_writer.write_total(count_players(sections))
 }
 
-pub fn list_for(rules: Convention, plan: Concert, is_brief: Bool = false) -> Text {
+pub fn list_for(convention: Convention, plan: Concert, is_brief: Bool = false) -> Text {
   var list = concert_list.write_summary(plan)
   for at in 0..plan.names.size {
-    concert_list.write_section(rules, plan, at, is_brief, text => list.add(text))
+    concert_list.write_section(convention, plan, at, is_brief, text => list.add(text))
   }
 
   list + list_writer.write_total(plan.count_players())

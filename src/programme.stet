@@ -21,10 +21,10 @@ fn lines_of(text: Str) -> List<Line> { tidy_lines(text, skip_invisible: true) }
 spec fn written(lines: [Line]) -> [Line] { lines.filter(line => line.text.size > 0) }
 
 // The work has the line's title, and the sections that `expand` finds in its shorthand.
-spec fn states(rules: Convention, line: Str, work: Work) -> Bool {
+spec fn states(convention: Convention, line: Str, work: Work) -> Bool {
   line.cut_last(':') is (title, some(entries))
     and work.title == title.trim()
-    and shorthand.read(rules, entries) returns sections
+    and shorthand.read(convention, entries) returns sections
     and work.sections == sections
 }
 
@@ -32,12 +32,12 @@ spec fn states(rules: Convention, line: Str, work: Work) -> Bool {
 const comment_hint = `a # after a space starts a comment, so write "No. 5" and not "#5"`
 
 // Reads every line, so that one run reports all that need mending.
-pub fn read(rules: Convention, text: Str) -> List<Work> fails Refusal {
+pub fn read(convention: Convention, text: Str) -> List<Work> fails Refusal {
   // No line is passed over unless it's blank or a comment.
   spec lines = written(lines_of(text))
   claim if succeeds {
     result.size == lines.size > 0
-      and every i in 0..lines.size { states(rules, lines[i].text, result[i]) }
+      and every i in 0..lines.size { states(convention, lines[i].text, result[i]) }
   }
 
   // Each work has a title of its own.
@@ -49,7 +49,7 @@ pub fn read(rules: Convention, text: Str) -> List<Work> fails Refusal {
 
   claim if succeeds {
     every work in result {
-      has_no_controls(work.title) and seating.is_orchestra(rules, work.sections)
+      has_no_controls(work.title) and seating.is_orchestra(convention, work.sections)
     }
   }
 
@@ -60,13 +60,14 @@ pub fn read(rules: Convention, text: Str) -> List<Work> fails Refusal {
     spec done = written(lines_of(text)[..index])
 
     invariant if faults.is_empty() {
-      works.size == done.size and every i in 0..done.size { states(rules, done[i].text, works[i]) }
+      works.size == done.size
+        and every i in 0..done.size { states(convention, done[i].text, works[i]) }
     }
 
     invariant every work in works { title_lines.has(work.title) }
 
     if line.text.is_empty() { continue }
-    work = read_work(rules, index + 1, line.text, edit title_lines) catch refused {
+    work = read_work(convention, index + 1, line.text, edit title_lines) catch refused {
       faults.append(refused.faults)
       if line.comment.bytes.first() is some('0'..='9') {
         faults.push(Fault { source: :line(index + 1), reason: comment_hint })
@@ -88,15 +89,15 @@ pub fn read(rules: Convention, text: Str) -> List<Work> fails Refusal {
 
 // The title is added to `title_lines` even if the shorthand is faulty.
 fn read_work(
-  rules: Convention,
+  convention: Convention,
   line_number: Int,
   line: Str,
   edit title_lines: Map<Text, Int>,
 ) -> Work fails Refusal {
   claim if succeeds {
-    states(rules, line, result)
+    states(convention, line, result)
       and has_no_controls(result.title)
-      and seating.is_orchestra(rules, result.sections)
+      and seating.is_orchestra(convention, result.sections)
   }
 
   claim if fails Refusal(refused) { refused.faults.size > 0 }
@@ -106,7 +107,7 @@ fn read_work(
 
   title = before.trim()
   if title.is_empty() { fail Refusal.of_line(line_number, "the work has no title") }
-  if title_holds_shorthand(rules, title) {
+  if title_holds_shorthand(convention, title) {
     fail Refusal.of_line(
       line_number,
       "the title holds shorthand, but each work needs a line of its own",
@@ -122,12 +123,13 @@ fn read_work(
   }
 
   title_lines[title] = line_number
-  Work { title, sections: read_shorthand(rules, :work(line_number, title), entries) }
+  Work { title, sections: read_shorthand(convention, :work(line_number, title), entries) }
 }
 
 // Reads shorthand as `expand` does, and has each fault say where the shorthand came from.
-pub fn read_shorthand(rules: Convention, source: Source, text: Str) -> List<Section> fails Refusal {
-  shorthand.read(rules, text) catch refused {
+pub fn read_shorthand(convention: Convention, source: Source, text: Str) -> List<Section>
+    fails Refusal {
+  shorthand.read(convention, text) catch refused {
     fail Refusal { faults: refused.faults.map(fault => Fault { ..fault, source }) }
   }
 }
@@ -139,8 +141,8 @@ pub fn read_shorthand(rules: Convention, source: Source, text: Str) -> List<Sect
 // brackets at once. Following each in turn would be slow on a title with very many colons. But they
 // all go on from the same ], and so gain the same headcounts from there. If any of them gets
 // enough, the longest does, so that's the only one to keep.
-fn title_holds_shorthand(rules: Convention, title: Str) -> Bool {
-  enough = rules.count_sections()
+fn title_holds_shorthand(convention: Convention, title: Str) -> Bool {
+  enough = convention.count_sections()
   var longest_in_brackets = 0
   for at, byte in title.bytes {
     earlier = match byte {

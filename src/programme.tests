@@ -132,13 +132,14 @@ test "under any convention, two works' lines that are run together are refused" 
   second: WorkPlan,
   is_standard: Bool,
 ) {
-  rules = convention.parse(case_of(plans, with_miscounts: false).convention)
+  convention = convention.parse(case_of(plans, with_miscounts: false).convention)
   line = line_of(plans, first, is_standard)
   next = line_of(plans, second, is_standard)
   for (dash, bracket) in [("-", "["), ("--", " ["), ("–", "\t[ "), ("—", "[")] {
     spelled = line.replace(" - ", " {dash} ").replace("[", bracket)
     for start in ["", " ", "\u{feff}", "\u{301}", "1812 ", "[", "]", ":", "- ", "/"] {
-      expect messages_of(() => read(rules, "{spelled}{start}{next}")) == ["line 1: {two_works}"]
+      expect messages_of(() => read(convention, "{spelled}{start}{next}"))
+        == ["line 1: {two_works}"]
     }
   }
 }
@@ -176,8 +177,9 @@ test "a title needs a colon and then every section's headcount, to hold shorthan
 }
 
 test "with just one section, a colon and a number are shorthand" {
-  rules = convention.parse("sections: horn")
-  expect messages_of(() => read(rules, "Tchaikovsky: 1812 Overture: 4")) == ["line 1: {two_works}"]
+  convention = convention.parse("sections: horn")
+  expect messages_of(() => read(convention, "Tchaikovsky: 1812 Overture: 4"))
+    == ["line 1: {two_works}"]
 }
 
 // What may come between two numbers in a title.
@@ -202,12 +204,12 @@ test "a title is refused just if the model finds shorthand in it" (between: List
   var house = ""
   for sections in 1..=4 {
     house.add("sections: s{sections}\n")
-    rules = convention.parse(house)
+    convention = convention.parse(house)
     line = "{title}:{" 1".repeat(sections)}"
     if holds_shorthand(tidying.tidy(title), sections) {
-      expect messages_of(() => read(rules, line)) == ["line 1: {two_works}"]
+      expect messages_of(() => read(convention, line)) == ["line 1: {two_works}"]
     } else {
-      expect read(rules, line).size == 1
+      expect read(convention, line).size == 1
     }
   }
 }

@@ -57,11 +57,11 @@ test "under any convention, an orchestra goes to a list and back as the model sa
 // The proofs in round_trip.stet suppose this.
 test "under any convention, what's printed is already tidy" (plans: Plans) {
   case = case_of(plans, with_miscounts: false)
-  rules = convention.parse(case.convention)
-  sections = shorthand.read(rules, case.texts.typed)
+  convention = convention.parse(case.convention)
+  sections = shorthand.read(convention, case.texts.typed)
   list = list_of(sections)
   expect tidying.tidy_lines(list) == list.lines().map(line => tidying.Line { text: line.trim() })
-  collapsed = shorthand.write_entries(rules, seating.abbreviate_all(rules, sections))
+  collapsed = shorthand.write_entries(convention, seating.abbreviate_all(convention, sections))
   expect tidying.tidy("{collapsed}\n") == collapsed
 }
 
@@ -76,21 +76,21 @@ test "names that look like the list's own words survive the round trip" with sce
 }
 
 test "shorthand with any one slip names a section, or else survives the round trip" {
-  rules = small()
+  convention = small()
   text = "3[1.2/afl.pic/fl] 2 - 2[1.2/tuba] 0"
   at = each(0..text.size)
   slip = each("", " ", "0", "2", "[", "]", ".", "/", "-", "#", "x", "é", "\n")
   damaged = text[..at] + slip + text[at + each(0, 1)..]
-  sections = shorthand.read(rules, damaged) catch refused {
+  sections = shorthand.read(convention, damaged) catch refused {
     expect refused.faults.size > 0
-    expect refused.faults.all(fault => fault.section is some(name) and rules.has_section(name))
+    expect refused.faults.all(fault => fault.section is some(name) and convention.has_section(name))
     return
   }
 
   list = list_of(sections)
-  entries = seating.abbreviate_all(rules, list_reader.read(rules, list))
-  collapsed = shorthand.write_entries(rules, entries)
-  expect list_of(shorthand.read(rules, collapsed)) == list
+  entries = seating.abbreviate_all(convention, list_reader.read(convention, list))
+  collapsed = shorthand.write_entries(convention, entries)
+  expect list_of(shorthand.read(convention, collapsed)) == list
 }
 
 test "no text makes a reader panic" (position: u16, junk: Text) {

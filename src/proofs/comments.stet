@@ -3,14 +3,14 @@ part of chair_comment
 
 // A comment that starts before any comma of a printed chair's line ends with the last doubling.
 pub proof fn swallowed_doubling_is_noticed(
-  rules: Convention,
+  convention: Convention,
   comment: Str,
   before: Str,
   name: Str,
 ) {
-  require rules.instrument(name) is not none
+  require convention.instrument(name) is not none
   require comment == before + ", " + name or comment == before + ", doubling " + name
-  claim may_hold_doubling(rules, comment)
+  claim may_hold_doubling(convention, comment)
 
   prove is_name(name)
 

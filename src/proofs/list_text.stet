@@ -36,8 +36,8 @@ proof fn chairs_come_off(section: Section, count: Int, rest: [u8]) {
   }
 }
 
-proof fn sections_come_off(rules: Convention, sections: [Section], count: Int, rest: [u8]) {
-  require is_orchestra(rules, sections), 0 <= count <= sections.size
+proof fn sections_come_off(convention: Convention, sections: [Section], count: Int, rest: [u8]) {
+  require is_orchestra(convention, sections), 0 <= count <= sections.size
   claim trimmed_lines(sections[..count].flat_map(section_text) + rest)
     == sections[..count].flat_map(section_lines) + trimmed_lines(rest)
 
@@ -45,23 +45,23 @@ proof fn sections_come_off(rules: Convention, sections: [Section], count: Int, r
     spec section = sections[count - 1]
     prove trimmed_lines(section_text(section) + rest)
         == section_lines(section) + trimmed_lines(rest) by {
-      seating.orchestra_has_names(rules, sections, count - 1)
+      seating.orchestra_has_names(convention, sections, count - 1)
       chairs_come_off(section, section.headcount, rest)
       line_comes_off("", heading_line(section), chairs_text(section) + rest)
     }
 
-    sections_come_off(rules, sections, count - 1, section_text(section) + rest)
+    sections_come_off(convention, sections, count - 1, section_text(section) + rest)
   }
 }
 
 // Reading would drop one from the first section's name.
-proof fn has_no_byte_order_mark(rules: Convention, sections: [Section]) {
-  require is_orchestra(rules, sections)
+proof fn has_no_byte_order_mark(convention: Convention, sections: [Section]) {
+  require is_orchestra(convention, sections)
   claim not text_of(sections).starts_with("\u{feff}")
 
   if sections.size > 0 {
     spec name = sections[0].name
-    seating.orchestra_has_names(rules, sections, 0)
+    seating.orchestra_has_names(convention, sections, 0)
     prove sections == [sections[0]] + sections[1..]
     prove text_of(sections)[name.size] == ':'
   }
@@ -74,14 +74,14 @@ pub spec fn is_tidy(list: Str) -> Bool {
   }
 }
 
-pub proof fn printed_text_lists(rules: Convention, sections: [Section], list: Str) {
-  require is_orchestra(rules, sections), list == text_of(sections), is_tidy(list)
-  claim lists(rules, list, sections)
+pub proof fn printed_text_lists(convention: Convention, sections: [Section], list: Str) {
+  require is_orchestra(convention, sections), list == text_of(sections), is_tidy(list)
+  claim lists(convention, list, sections)
 
   spec ending = "\n" + total_line(sections) + "\n"
   line_comes_off("", total_line(sections), "")
   prove trimmed_lines(ending) == ["", total_line(sections)]
-  sections_come_off(rules, sections, sections.size, ending)
+  sections_come_off(convention, sections, sections.size, ending)
   prove trimmed_lines(list) == lines_of(sections)
-  has_no_byte_order_mark(rules, sections)
+  has_no_byte_order_mark(convention, sections)
 }

@@ -68,7 +68,7 @@ spec fn awaits_heading(reading: Reading, sections: [Section], at: Int) -> Bool {
 
 // The line at `at` meets the condition of one of `add_line`'s claims.
 spec fn is_expected(
-  rules: Convention,
+  convention: Convention,
   reading: Reading,
   sections: [Section],
   at: Int,
@@ -85,7 +85,7 @@ spec fn is_expected(
   if awaits_heading(reading, sections, at) {
     next = sections[begun]
     return splits_as_heading(line, next)
-      and rules.has_section(next.name)
+      and convention.has_section(next.name)
       and not reading.sections.has(next.name)
   }
 
@@ -114,38 +114,43 @@ spec fn adds_expected(before: Reading, after: Reading, sections: [Section], at: 
     and adds_chair(before, after, section.name, place, section.chair(place - 1))
 }
 
-proof fn next_line_is_expected(rules: Convention, reading: Reading, sections: [Section], at: Int) {
-  require is_orchestra(rules, sections),
+proof fn next_line_is_expected(
+  convention: Convention,
+  reading: Reading,
+  sections: [Section],
+  at: Int,
+) {
+  require is_orchestra(convention, sections),
     0 <= at < lines_of(sections).size,
     has_read(reading, sections, at)
-  claim is_expected(rules, reading, sections, at, lines_of(sections)[at])
+  claim is_expected(convention, reading, sections, at, lines_of(sections)[at])
 
   spec begun = reading.sections.size
   if at < start_of(sections, sections.size) {
     if begun > 0 { section_is_in_place(sections, begun - 1) }
     if awaits_heading(reading, sections, at) {
       section_is_in_place(sections, begun)
-      seating.orchestra_has_names(rules, sections, begun)
+      seating.orchestra_has_names(convention, sections, begun)
       heading_splits(sections[begun])
     } else {
-      seating.orchestra_has_names(rules, sections, begun - 1)
+      seating.orchestra_has_names(convention, sections, begun - 1)
       chair_line_splits(sections[begun - 1], at - start_of(sections, begun - 1) - 1)
     }
   }
 }
 
 proof fn reading_goes_on(
-  rules: Convention,
+  convention: Convention,
   before: Reading,
   after: Reading,
   sections: [Section],
   at: Int,
 ) {
-  require is_orchestra(rules, sections), 0 <= at < lines_of(sections).size
+  require is_orchestra(convention, sections), 0 <= at < lines_of(sections).size
   require has_read(before, sections, at), adds_expected(before, after, sections, at)
   claim has_read(after, sections, at + 1)
 
-  prove every i in 0..sections.size { sections[i].name == rules.sections()[i] }
+  prove every i in 0..sections.size { sections[i].name == convention.sections()[i] }
 }
 
 spec fn has_read_all(reading: Reading, sections: [Section]) -> Bool {
