@@ -5,7 +5,7 @@ import ./concert_model { control_fault, has_control, holds_shorthand, two_works 
 import ./convention { Convention }
 import ./list_reader
 import ./main { failure, with_tool }
-import ./model { Pieces, doubling_in_comment_reason, instrument }
+import ./model { CommentPieces, doubling_in_comment_reason, instrument }
 import ./printed { list_for, list_of, messages_of }
 import ./samples { assigned_chars, solo }
 import ./tidying
@@ -265,7 +265,7 @@ const solo_list = "flute: 1 player\n  1. flute, doubling piccolo\n\n1 player in 
 
 test "whatever follows a comma in a title, a chair is shortened just if collapse accepts that" (
   start: Text,
-  pieces: Pieces,
+  pieces: CommentPieces,
 ) {
   convention = solo()
   known = [instrument(["flute"]), instrument(["piccolo", "pic"])]

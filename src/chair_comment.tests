@@ -3,7 +3,9 @@ import server/scenarios { CommandResult, run_command }
 import ./convention
 import ./list_reader
 import ./main { failure, with_tool }
-import ./model { Pieces, Plans, case_of, doubling_in_comment_reason, instruments_of }
+import ./model {
+  CommentPieces, InstrumentPlans, case_of, doubling_in_comment_reason, instruments_of,
+}
 import ./printed { list_of, messages_of }
 import ./samples { LineEnd, edited, hiring_list }
 
@@ -53,7 +55,7 @@ fn section_above(lines: [Str], index: Int) -> Text {
 }
 
 test "under any convention, a comment before any comma of a chair's line is refused" (
-  plans: Plans,
+  plans: InstrumentPlans,
   remark: Text,
 ) {
   case = case_of(plans, with_miscounts: false)
@@ -70,7 +72,7 @@ test "under any convention, a comment before any comma of a chair's line is refu
 }
 
 test "a comment with no comma, at the end of any line, changes nothing" (
-  plans: Plans,
+  plans: InstrumentPlans,
   remark: Text,
 ) {
   case = case_of(plans, with_miscounts: false)
@@ -89,8 +91,8 @@ test "a comment with no comma, at the end of any line, changes nothing" (
 }
 
 test "a comment is refused just if it's on a chair's line and could hold a doubling" (
-  plans: Plans,
-  pieces: Pieces,
+  plans: InstrumentPlans,
+  pieces: CommentPieces,
   position: u8,
 ) {
   case = case_of(plans, with_miscounts: false)

@@ -16,19 +16,21 @@
 //
 //       1. piccolo  # only in Concerto
 import ./chair_comment { may_hold_doubling }
-import ./concert { Concert, chair_in }
+import ./concert { Concert, chair_in, lacking }
 import ./convention { Convention }
 import ./list_writer { describe, players }
 import ./seating { Chair, Section, count_players }
 
 // Returns what comes before the first section.
-pub fn write_summary(plan: Concert) -> Text {
+pub fn write_summary(concert: Concert) -> Text {
   var summary = ""
-  for work in plan.works {
+  for work in concert.works {
     summary.add("# {work.title}: {players(count_players(work.sections))}\n")
   }
 
-  if plan.count_extras() is some(extras) { summary.add("# to hire as extras: {players(extras)}\n") }
+  if concert.count_extras() is some(extras) {
+    summary.add("# to hire as extras: {players(extras)}\n")
+  }
 
   summary + "\n"
 }
@@ -36,49 +38,55 @@ pub fn write_summary(plan: Concert) -> Text {
 // Passes a section to `add` a chair at a time, since a few digits of shorthand can make a long one.
 pub fn write_section<E>(
   convention: Convention,
-  plan: Concert,
+  concert: Concert,
   at: Int,
   is_brief: Bool,
   add: fn(Str) fails E,
 ) {
-  require 0 <= at < plan.names.size
+  require 0 <= at < concert.names.size
 
-  headcount = plan.headcount(at)
-  add(list_writer.write_heading(plan.names[at], headcount))
-  for index in 0..headcount { add(write_chair(convention, plan, at, index, is_brief)) }
+  headcount = concert.headcount(at)
+  add(list_writer.write_heading(concert.names[at], headcount))
+  for index in 0..headcount { add(write_chair(convention, concert, at, index, is_brief)) }
 }
 
-fn write_chair(convention: Convention, plan: Concert, at: Int, index: Int, is_brief: Bool) -> Text {
-  proved require 0 <= at < plan.names.size and 0 <= index < plan.headcount(at)
+fn write_chair(
+  convention: Convention,
+  concert: Concert,
+  at: Int,
+  index: Int,
+  is_brief: Bool,
+) -> Text {
+  proved require 0 <= at < concert.names.size and 0 <= index < concert.headcount(at)
 
   // A chair has its work notes or else its remark, and --brief changes nothing more.
-  spec line = "  " + signed_decimal(index + 1) + ". " + describe(plan.chair(at, index))
-  spec staff_note = if plan.staff is some(staff) {
-    write_staff_note(staff[at], index, plan.chair(at, index))
+  spec line = "  " + signed_decimal(index + 1) + ". " + describe(concert.chair(at, index))
+  spec staff_note = if concert.staff is some(staff) {
+    write_staff_note(staff[at], index, concert.chair(at, index))
   } else {
     ""
   }
 
-  claim if is_brief and write_remark(convention, plan, at, index) is some(remark) {
+  claim if is_brief and write_remark(convention, concert, at, index) is some(remark) {
     result == line + "  # " + remark + "\n" + staff_note
   } else {
-    result == line + "\n" + staff_note + write_work_notes(plan, at, index)
+    result == line + "\n" + staff_note + write_work_notes(concert, at, index)
   }
 
-  chair = plan.chair(at, index)
-  remark = if is_brief { write_remark(convention, plan, at, index) } else { none }
+  chair = concert.chair(at, index)
+  remark = if is_brief { write_remark(convention, concert, at, index) } else { none }
   var text = list_writer.write_numbered(index + 1, chair, remark)
-  if plan.staff is some(staff) { text.add(write_staff_note(staff[at], index, chair)) }
-  if remark is none { text.add(write_work_notes(plan, at, index)) }
+  if concert.staff is some(staff) { text.add(write_staff_note(staff[at], index, chair)) }
+  if remark is none { text.add(write_work_notes(concert, at, index)) }
   text
 }
 
 // Returns none if the chair has to keep its work notes. That includes one whose remark `collapse`
 // would refuse, as it does "only in Duo for flute, oboe".
-fn write_remark(convention: Convention, plan: Concert, at: Int, index: Int) -> Text? {
-  require 0 <= at < plan.names.size and index >= 0
+fn write_remark(convention: Convention, concert: Concert, at: Int, index: Int) -> Text? {
+  require 0 <= at < concert.names.size and index >= 0
 
-  claim if plan.only_in(at, index) is some(titles) {
+  claim if concert.only_in(at, index) is some(titles) {
     if result is some(remark) {
       remark == "only in " + titles.join("; ")
     } else {
@@ -90,23 +98,23 @@ fn write_remark(convention: Convention, plan: Concert, at: Int, index: Int) -> T
 
   claim if result is some(remark) { not may_hold_doubling(convention, remark) }
 
-  titles = try plan.only_in(at, index)
+  titles = try concert.only_in(at, index)
   remark = "only in {titles.join("; ")}"
   if may_hold_doubling(convention, remark) { none } else { remark }
 }
 
 fn write_staff_note(staff: Section, index: Int, chair: Chair) -> Text {
-  needed = concert.lacking(staff, index, chair) else return "    # extra\n"
+  needed = lacking(staff, index, chair) else return "    # extra\n"
   if needed.is_empty() { "" } else { "    # staff player also needs {needed.join(", ")}\n" }
 }
 
-fn write_work_notes(plan: Concert, at: Int, index: Int) -> Text {
-  require 0 <= at < plan.names.size
+fn write_work_notes(concert: Concert, at: Int, index: Int) -> Text {
+  require 0 <= at < concert.names.size
 
-  parts = plan.works.map(work => describe_part(work.sections[at], index))
+  parts = concert.works.map(work => describe_part(work.sections[at], index))
   if parts.all(part => part == parts[0]) { return "" }
   var notes = ""
-  for i, work in plan.works { notes.add("    # {work.title}: {parts[i]}\n") }
+  for i, work in concert.works { notes.add("    # {work.title}: {parts[i]}\n") }
   notes
 }
 

@@ -2,7 +2,7 @@
 import server/scenarios { CommandResult, run_command, write_file }
 import ./concert_model { Teams, WorkPlans, concert_of, control_fault, has_control, is_control }
 import ./main { failure, with_tool }
-import ./model { Plans, case_of }
+import ./model { InstrumentPlans, case_of }
 import ./printed { list_for, list_of, messages_of }
 import ./samples { LineEnd, assigned_chars, small, solo }
 import ./shorthand
@@ -116,7 +116,7 @@ test "spare staff add no chair and no instrument" with scenarios {
 }
 
 test "under any convention, a concert's list is as the model says, and collapse keeps its chairs" (
-  plans: Plans,
+  plans: InstrumentPlans,
   works: WorkPlans,
   staff: Teams?,
 ) with scenarios {
@@ -172,13 +172,13 @@ test "a title may look like a chair, and collapse still accepts the list" with s
 // The text may also end its line or make a comment of it, so the works aren't known in advance.
 test "whatever a title holds, collapse keeps the chairs of any list that's printed" (title: Text) {
   convention = small()
-  plan = concert.read(convention, "{title}: 1[pic] 0 0 0\nEncore: 1 1 0 0", "1 0 0 0") catch _ {
+  concert = concert.read(convention, "{title}: 1[pic] 0 0 0\nEncore: 1 1 0 0", "1 0 0 0") catch _ {
     return
   }
 
-  for at, section in list_reader.read(convention, list_for(convention, plan)) {
-    expect section.headcount == plan.headcount(at)
-    for index in 0..section.headcount { expect section.chair(index) == plan.chair(at, index) }
+  for at, section in list_reader.read(convention, list_for(convention, concert)) {
+    expect section.headcount == concert.headcount(at)
+    for index in 0..section.headcount { expect section.chair(index) == concert.chair(at, index) }
   }
 }
 
@@ -197,9 +197,9 @@ test "collapse accepts a list with any character at the start, middle and end of
     }
   }
 
-  plan = concert.read(convention, text)
-  expect plan.works.size == text.lines().size > 150_000
-  expect list_of(list_reader.read(convention, list_for(convention, plan)))
+  concert = concert.read(convention, text)
+  expect concert.works.size == text.lines().size > 150_000
+  expect list_of(list_reader.read(convention, list_for(convention, concert)))
     == list_of(shorthand.read(convention, "1[1/pic]"))
 }
 
@@ -207,8 +207,8 @@ test "no title puts a control character into a list" {
   char = Char(u8(each(0..=0xff)))
   title = each("{char}Air", "A{char}ir", "Air{char}")
   convention = solo()
-  plan = concert.read(convention, "{title}: 1\nInterval: 0") catch _ { return }
+  concert = concert.read(convention, "{title}: 1\nInterval: 0") catch _ { return }
   for is_brief in [false, true] {
-    expect not list_for(convention, plan, is_brief).replace("\n", "").char_list().any(is_control)
+    expect not list_for(convention, concert, is_brief).replace("\n", "").char_list().any(is_control)
   }
 }

@@ -1,6 +1,6 @@
 // A model of concerts, which works out their texts from the ticket's words. It takes each work's
 // chairs from the list that the model of `expand` gives, and uses none of the program's code.
-import ./model { Plan, Plans, Player, Texts, case_of, instruments_of }
+import ./model { InstrumentPlan, InstrumentPlans, Player, Texts, case_of, instruments_of }
 
 // Titles are made of these, which include the words and marks of a list's own lines.
 pub table TitleWord | printed: Str        | typed: Str {
@@ -27,7 +27,9 @@ pub type WorkPlans = List<WorkPlan> where 1 <= it.size <= 4
 
 // A section's name, and each of its chairs as `expand` words it.
 data Part { name: Text, chairs: List<Text> = [] }
-data Piece { title: Text, parts: List<Part> }
+
+// A work of the programme, with a part for each section.
+data Work { title: Text, parts: List<Part> }
 
 // `bare_list` is the list without its notes. No list is printed if there are refusals.
 pub data ConcertCase {
@@ -66,13 +68,14 @@ fn starts_with_headcounts(text: Str, count: Int) -> Bool {
   })
 }
 
-fn texts_of(plans: Plans, teams: Teams) -> Texts {
-  seated = List.filled_by(plans.size, i => Plan { ..plans[i], team: teams[i % teams.size] })
+fn texts_of(plans: InstrumentPlans, teams: Teams) -> Texts {
+  seated =
+    List.filled_by(plans.size, i => InstrumentPlan { ..plans[i], team: teams[i % teams.size] })
   case_of(seated, with_miscounts: false).texts
 }
 
 // A work's line, with no comment. Its shorthand is as typed, or else in the standard spelling.
-pub fn line_of(plans: Plans, work: WorkPlan, is_standard: Bool) -> Text {
+pub fn line_of(plans: InstrumentPlans, work: WorkPlan, is_standard: Bool) -> Text {
   texts = texts_of(plans, work.teams)
   title = work.title.map(word => word.typed).join(" ")
   if is_standard { "{title}: {texts.collapsed.trim()}" } else { "{title} :{texts.typed}" }
@@ -108,7 +111,7 @@ fn merged(own: Str, chairs: [Text]) -> List<Text> {
 fn players(count: Int) -> Text { count.with_noun("player") }
 
 // Whether `collapse` refuses this comment on a chair's line, by the rule in README.md.
-fn is_refused(plans: Plans, comment: Str) -> Bool {
+fn is_refused(plans: InstrumentPlans, comment: Str) -> Bool {
   words = instruments_of(plans).flat_map(known => known.words.map(word => word.printed))
   comment.split(',').list()[1..].any(piece => {
     phrase = piece.cut('#').0.trim()
@@ -117,48 +120,48 @@ fn is_refused(plans: Plans, comment: Str) -> Bool {
 }
 
 pub fn concert_of(
-  plans: Plans,
-  works: WorkPlans,
+  plans: InstrumentPlans,
+  work_plans: WorkPlans,
   staff_teams: Teams?,
   is_brief: Bool,
 ) -> ConcertCase {
   staff_texts = staff_teams.map(teams => texts_of(plans, teams))
   staff = staff_texts.map(parts_of)
-  var case = ConcertCase { staff: staff_texts?.typed }, pieces = List<Piece>(), top = ""
-  for work in works {
-    var title = work.title.map(word => word.printed).join(" ")
-    var typed = work.title.map(word => word.typed).join(" ")
-    while pieces.any(piece => piece.title == title) {
+  var case = ConcertCase { staff: staff_texts?.typed }, works = List<Work>(), top = ""
+  for work_plan in work_plans {
+    var title = work_plan.title.map(word => word.printed).join(" ")
+    var typed = work_plan.title.map(word => word.typed).join(" ")
+    while works.any(work => work.title == title) {
       title.add("!")
       typed.add("!")
     }
 
-    texts = texts_of(plans, work.teams)
+    texts = texts_of(plans, work_plan.teams)
     case.programme.add(" {typed} : {texts.typed} # parts: hired\n\n")
     parts = parts_of(texts)
     top.add("# {title}: {players(parts.sum(part => part.chairs.size))}\n")
     if holds_shorthand(title, parts.size) {
-      case.refusals.push("line {2 * pieces.size + 1}: {two_works}")
+      case.refusals.push("line {2 * works.size + 1}: {two_works}")
     }
 
-    pieces.push(Piece { title, parts })
+    works.push(Work { title, parts })
   }
 
   var body = "", total = 0, extras = 0
-  for at, first in pieces[0].parts {
+  for at, first in works[0].parts {
     var chair_lines = List<Text>(), noted = ""
     loop {
       index = chair_lines.size
-      chairs = pieces.filter_map(piece => piece.parts[at].chairs.get(index))
+      chairs = works.filter_map(work => work.parts[at].chairs.get(index))
       if chairs.is_empty() { break }
       names = merged(first.name, chairs)
       doublings = if names.size > 1 { ", doubling {names[1..].join(", ")}" } else { "" }
       line = "  {index + 1}. {names[0]}{doublings}"
       chair_lines.push("{line}\n")
-      playing = pieces.filter(piece => index < piece.parts[at].chairs.size)
-      remark = "# only in {playing.map(piece => piece.title).join("; ")}"
+      playing = works.filter(work => index < work.parts[at].chairs.size)
+      remark = "# only in {playing.map(work => work.title).join("; ")}"
       is_short = is_brief
-        and playing.size < pieces.size
+        and playing.size < works.size
         and Set.of(chairs).size == 1
         and not is_refused(plans, remark)
       noted.add(if is_short { "{line}  {remark}\n" } else { "{line}\n" })
@@ -175,9 +178,9 @@ pub fn concert_of(
         }
       }
 
-      notes = pieces.map(piece => piece.parts[at].chairs.get(index) else "tacet")
+      notes = works.map(work => work.parts[at].chairs.get(index) else "tacet")
       if is_short or Set.of(notes).size == 1 { continue }
-      for i, piece in pieces { noted.add("    # {piece.title}: {notes[i]}\n") }
+      for i, work in works { noted.add("    # {work.title}: {notes[i]}\n") }
     }
 
     heading = "{first.name}: {players(chair_lines.size)}\n"

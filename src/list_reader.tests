@@ -1,6 +1,6 @@
 import server/scenarios { CommandResult, run_command }
 import ./main { failure, with_tool }
-import ./model { Plans, case_of }
+import ./model { InstrumentPlans, case_of }
 import ./printed { list_of, messages_of }
 import ./samples { edited, hiring_list, marks, sample_list, small }
 
@@ -124,7 +124,7 @@ fn padded_sections(list: Str, zeros: Str) -> Text {
 }
 
 test "a list is accepted just if any total has the right value, whatever zeros lead its numbers" (
-  plans: Plans,
+  plans: InstrumentPlans,
   zero_count: u8,
   other: u8,
 ) {

@@ -94,17 +94,17 @@ fn print_section(section: Section) {
   }
 }
 
-fn print_concert(convention: Convention, plan: Concert, is_brief: Bool) {
-  print(concert_list.write_summary(plan))
-  for at in 0..plan.names.size { print_concert_section(convention, plan, at, is_brief) }
-  print(list_writer.write_total(plan.count_players()))
+fn print_concert(convention: Convention, concert: Concert, is_brief: Bool) {
+  print(concert_list.write_summary(concert))
+  for at in 0..concert.names.size { print_concert_section(convention, concert, at, is_brief) }
+  print(list_writer.write_total(concert.count_players()))
 }
 
-fn print_concert_section(convention: Convention, plan: Concert, at: Int, is_brief: Bool) {
-  require 0 <= at < plan.names.size
+fn print_concert_section(convention: Convention, concert: Concert, at: Int, is_brief: Bool) {
+  require 0 <= at < concert.names.size
 
   io.with_stdout(
-    add => concert_list.write_section(convention, plan, at, is_brief, text => add(text))
+    add => concert_list.write_section(convention, concert, at, is_brief, text => add(text))
   ) catch cause {
     fail LostOutput { cause }
   }

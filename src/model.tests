@@ -99,7 +99,7 @@ type Abbreviations = List<Name> where it.size <= 3
 type Team = List<Player> where it.size <= 12
 
 // What's generated for each instrument of a convention. Only a section uses the last two fields.
-pub data Plan {
+pub data InstrumentPlan {
   name: Name,
   abbreviations: Abbreviations,
   role: Role,
@@ -107,13 +107,13 @@ pub data Plan {
   miscount: Miscount?,
 }
 
-pub type Plans = List<Plan> where 1 <= it.size <= 10
+pub type InstrumentPlans = List<InstrumentPlan> where 1 <= it.size <= 10
 
 // A convention file, an orchestra's texts, and a message for each section that was miscounted.
 pub data Case { convention: Text = "", texts: Texts = Texts {}, refusals: List<Text> = [] }
 
 // Lengthens any word that's already taken, since a word can have only one meaning.
-pub fn instruments_of(plans: [Plan]) -> List<Instrument> {
+pub fn instruments_of(plans: [InstrumentPlan]) -> List<Instrument> {
   var taken = Set<Text>(), instruments = List<Instrument>()
   for plan in plans {
     var words = List<Word>()
@@ -133,7 +133,7 @@ pub fn instruments_of(plans: [Plan]) -> List<Instrument> {
   instruments
 }
 
-pub fn case_of(plans: Plans, with_miscounts: Bool) -> Case {
+pub fn case_of(plans: InstrumentPlans, with_miscounts: Bool) -> Case {
   known = instruments_of(plans)
   var case = Case {}, abbreviations = "", total = 0
   for index, plan in plans {
@@ -192,10 +192,10 @@ pub table Phrase | before: Str          | after: Str | could_double: Bool {
 }
 
 // A comma in a comment, and what follows it. The numbers choose as a Player's do.
-pub data Piece { phrase: Phrase, choice: u8, spelling: u8 }
-pub type Pieces = List<Piece> where it.size <= 4
+pub data CommentPiece { phrase: Phrase, choice: u8, spelling: u8 }
+pub type CommentPieces = List<CommentPiece> where it.size <= 4
 
-pub fn Piece.text(self, known: [Instrument]) -> Text {
+pub fn CommentPiece.text(self, known: [Instrument]) -> Text {
   words = known[Int(@choice) % known.size].words
   ",{@phrase.before}{words[Int(@spelling) % words.size].typed}{@phrase.after}"
 }

@@ -12,13 +12,13 @@ pub fn list_of(sections: [Section]) -> Text {
   list + list_writer.write_total(count_players(sections))
 }
 
-pub fn list_for(convention: Convention, plan: Concert, is_brief: Bool = false) -> Text {
-  var list = concert_list.write_summary(plan)
-  for at in 0..plan.names.size {
-    concert_list.write_section(convention, plan, at, is_brief, text => list.add(text))
+pub fn list_for(convention: Convention, concert: Concert, is_brief: Bool = false) -> Text {
+  var list = concert_list.write_summary(concert)
+  for at in 0..concert.names.size {
+    concert_list.write_section(convention, concert, at, is_brief, text => list.add(text))
   }
 
-  list + list_writer.write_total(plan.count_players())
+  list + list_writer.write_total(concert.count_players())
 }
 
 // Returns no messages if the reader accepts its input.

@@ -2,7 +2,7 @@ import unicode
 import server/scenarios { CommandResult, run_command }
 import ./concert_model { WorkPlan, control_fault, holds_shorthand, line_of, number_hint, two_works }
 import ./main { failure, with_tool }
-import ./model { Plans, case_of }
+import ./model { InstrumentPlans, case_of }
 import ./printed { messages_of }
 import ./samples { LineEnd, small }
 import ./tidying
@@ -127,7 +127,7 @@ test "a title may have a colon and too few numbers to be shorthand" with scenari
 
 // Whatever the second line starts with comes straight after the first's last entry.
 test "under any convention, two works' lines that are run together are refused" (
-  plans: Plans,
+  plans: InstrumentPlans,
   first: WorkPlan,
   second: WorkPlan,
   is_standard: Bool,

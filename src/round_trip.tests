@@ -3,7 +3,7 @@ import server/scenarios { CommandResult, run_command, write_file }
 import ./convention
 import ./list_reader
 import ./main { with_tool }
-import ./model { Plans, Player, case_of, instrument, section_texts }
+import ./model { InstrumentPlans, Player, case_of, instrument, section_texts }
 import ./printed { list_of }
 import ./samples { sample_list, small }
 import ./seating
@@ -41,8 +41,9 @@ test "any orchestra goes to a list and back as the model says" (
   })
 }
 
-test "under any convention, an orchestra goes to a list and back as the model says" (plans: Plans)
-    with scenarios {
+test "under any convention, an orchestra goes to a list and back as the model says" (
+  plans: InstrumentPlans,
+) with scenarios {
   case = case_of(plans, with_miscounts: false)
   list = CommandResult { stdout: case.texts.listed }
   with_tool(() => {
@@ -55,7 +56,7 @@ test "under any convention, an orchestra goes to a list and back as the model sa
 }
 
 // The proofs in round_trip.stet suppose this.
-test "under any convention, what's printed is already tidy" (plans: Plans) {
+test "under any convention, what's printed is already tidy" (plans: InstrumentPlans) {
   case = case_of(plans, with_miscounts: false)
   convention = convention.parse(case.convention)
   sections = shorthand.read(convention, case.texts.typed)

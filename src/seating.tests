@@ -1,6 +1,6 @@
 import server/scenarios { run_command, write_file }
 import ./main { failure, with_tool }
-import ./model { Plans, case_of }
+import ./model { InstrumentPlans, case_of }
 import ./printed { messages_of }
 import ./samples { small }
 
@@ -68,8 +68,9 @@ test "a miscount doesn't hide a misnumbered chair in a later section" with scena
   })
 }
 
-test "under any convention, both commands name just the miscounted sections" (plans: Plans)
-    with scenarios {
+test "under any convention, both commands name just the miscounted sections" (
+  plans: InstrumentPlans,
+) with scenarios {
   case = case_of(plans, with_miscounts: true)
   if case.refusals.is_empty() { return }
   refused = failure(1, case.refusals.map(message => message[..]))

@@ -2,7 +2,7 @@ import server/scenarios { CommandResult, run_command, write_file }
 import ./convention { BadConvention }
 import ./list_reader
 import ./main { failure, with_tool }
-import ./model { Plans, case_of }
+import ./model { InstrumentPlans, case_of }
 import ./printed { messages_of }
 import ./samples { LineEnd, sample_list, small }
 
@@ -37,7 +37,7 @@ fn restyled(text: Str, styles: LineStyles) -> Text {
 }
 
 test "comments and the way that lines end make no difference to either command" (
-  plans: Plans,
+  plans: InstrumentPlans,
   with_miscounts: Bool,
   styles: LineStyles,
 ) with scenarios {
