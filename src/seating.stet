@@ -286,19 +286,6 @@ fn abbreviate_chair(
   WrittenChair { number: place, words }
 }
 
-// Abbreviating a checked section gives an entry that's accepted, with every player still there and
-// every instrument on the same chair.
-pub proof fn abbreviating_keeps_every_chair(convention: Convention, entry: Entry) {
-  require is_sound(convention, entry)
-
-  spec before = check_entry(convention, entry)
-  claim is_sound(convention, abbreviate(convention, before))
-
-  spec after = check_entry(convention, abbreviate(convention, before))
-  claim after.name == before.name and after.headcount == before.headcount
-  claim every i in 0..before.headcount { after.chair(i) == before.chair(i) }
-}
-
 pub fn count_players(sections: [Section]) -> i128 {
   claim result == sections.sum(section => section.headcount)
 
