@@ -130,7 +130,9 @@ fn read_work(
 pub fn read_shorthand(convention: Convention, source: Source, text: Str) -> List<Section>
     fails Refusal {
   shorthand.read(convention, text) catch refused {
-    fail Refusal { faults: refused.faults.map(fault => Fault { ..fault, source }) }
+    var faults = refused.faults
+    for edit fault in faults { fault.source = source }
+    fail Refusal { faults }
   }
 }
 
@@ -174,6 +176,8 @@ fn follow_run(text: Str, earlier: Int, enough: Size) -> Run {
   run
 }
 
+const digits = ascii_set("0123456789")
+
 // Returns what follows the next headcount's digits, or none if something else comes first. Any but
 // the first headcount needs a space before it, or a dash between spaces.
 fn after_headcount(text: Str, is_first: Bool) -> Str? {
@@ -188,6 +192,6 @@ fn after_headcount(text: Str, is_first: Bool) -> Str? {
     }
   }
 
-  (digits, after) = unicode.split_prefix_where(rest, char => char.is_digit())
-  if digits.is_empty() { none } else { after }
+  end = rest.skip(0, digits)
+  if end > 0 { rest[end..] } else { none }
 }

@@ -6,22 +6,19 @@ pub type Source =
   | work(line_number: Int, title: Text)  // the shorthand on a programme's line
   | staff
 
-fn Source.label(self) -> Text {
-  match self {
-    :line(number) => "line {number}"
-    :work(line_number, title) => "line {line_number}, {title}"
-    :staff => "staff"
-  }
-}
-
 pub data Fault { source: Source? = none, section: Text? = none, reason: Text }
 
 // Returns "source: section: reason", without the parts that the fault doesn't have.
 pub fn Fault.message(self) -> Text {
   claim if @source is none and @section is some(section) { result == section + ": " + @reason }
 
-  var message = ""
-  if @source is some(source) { message.add("{source.label()}: ") }
+  var message = match @source {
+    some(:line(number)) => "line {number}: "
+    some(:work(line_number, title)) => "line {line_number}, {title}: "
+    some(:staff) => "staff: "
+    none => ""
+  }
+
   if @section is some(section) { message.add("{section}: ") }
   message + @reason
 }
